@@ -1,0 +1,3 @@
+# Notes on the Clothesline
+
+A hidden-destination game for the terminal, written in Stet.

@@ -1,0 +1,1 @@
+fn main() { Console.print("NOTES ON THE CLOTHESLINE") }

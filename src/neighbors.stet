@@ -1,0 +1,41 @@
+// The four neighbors, and who loves whom.
+
+// In the order of their turns, which is also the clockwise order of their windows.
+pub table Neighbor | title: Str {
+  ada              | "Ada"
+  bruno            | "Bruno"
+  cleo             | "Cleo"
+  dov              | "Dov"
+}
+
+pub fn Neighbor.rivals(self) -> List<Neighbor> { Neighbor.all.filter(other => other != self) }
+
+pub type Sweethearts { beloved: [Neighbor; 4] }
+  // Nobody is their own sweetheart, and no two neighbors have the same one.
+  claim every one: Neighbor { @beloved[Int(one)] != one }
+  claim every one: Neighbor {
+    every other: Neighbor { one == other or @beloved[Int(one)] != @beloved[Int(other)] }
+  }
+
+pub fn Sweethearts.of(self, admirer: Neighbor) -> Neighbor { @beloved[Int(admirer)] }
+
+// Every way that the sweethearts can be dealt.
+pub fn possible_sweethearts() -> List<Sweethearts> {
+  [
+    Sweethearts { beloved: [:bruno, :ada, :dov, :cleo] },
+    Sweethearts { beloved: [:bruno, :cleo, :dov, :ada] },
+    Sweethearts { beloved: [:bruno, :dov, :ada, :cleo] },
+    Sweethearts { beloved: [:cleo, :ada, :dov, :bruno] },
+    Sweethearts { beloved: [:cleo, :dov, :ada, :bruno] },
+    Sweethearts { beloved: [:cleo, :dov, :bruno, :ada] },
+    Sweethearts { beloved: [:dov, :ada, :bruno, :cleo] },
+    Sweethearts { beloved: [:dov, :cleo, :ada, :bruno] },
+    Sweethearts { beloved: [:dov, :cleo, :bruno, :ada] },
+  ]
+}
+
+test "each of the nine deals is listed once" {
+  deals = possible_sweethearts()
+  expect deals.size == 9
+  for deal in deals { expect deals.count(other => other == deal) == 1 }
+}
