@@ -1,0 +1,119 @@
+// A whole game: the courtyard that everyone sees, and the secrets behind it.
+import ./clothesline { Garment, Line, Spot, carried, window }
+import ./courtyard { Courtyard, Haul, Move, Refusal }
+import ./neighbors { Neighbor, Sweethearts }
+
+pub const notes_each = 3
+
+pub type Action = peg_note | peg_decoy | haul(Haul) | search
+
+// A turn is a position in the courtyard's moves.
+pub type Fate = hanging | delivered(turn: Size) | intercepted(turn: Size)
+
+// A note is from its garment's owner.
+pub data Note { garment: Garment, to: Neighbor, fate: Fate }
+
+// What one search turned up. `note_for` is none if the garment was empty.
+pub data Finding { by: Neighbor, turn: Size, garment: Garment, note_for: Neighbor? }
+
+pub type Game {
+  pub readonly courtyard: Courtyard,
+  pub readonly sweethearts: Sweethearts,
+  pub readonly notes: List<Note>,
+  pub readonly findings: List<Finding>,
+}
+  // No note is meant for anyone but its writer's sweetheart.
+  claim every note in @notes { note.to == @sweethearts.of(note.garment.owner) }
+
+  // For each delivered note, everyone saw a haul end with its garment at the intended window.
+  claim every note in @notes {
+    if note.fate is :delivered(turn) {
+      turn < @courtyard.moves.size and stopped_at_its_window(note, @courtyard.moves[turn])
+    }
+  }
+
+spec fn stopped_at_its_window(note: Note, move: Move) -> Bool {
+  move.deed is :hauled(_) and move.line_after.at(window(note.to)) == note.garment
+}
+
+pub fn Game.new(sweethearts: Sweethearts) -> Game {
+  Game { courtyard: Courtyard.new(), sweethearts, notes: [], findings: [] }
+}
+
+pub fn Game.notes_from(self, writer: Neighbor) -> List<Note> {
+  @notes.filter(note => note.garment.owner == writer)
+}
+
+// What becomes of a note when the line comes to rest.
+fn Note.after_haul(self, line: Line, turn: Size) -> Note {
+  has_arrived = @fate is :hanging and line.outside(@to) == @garment
+  if has_arrived { Note { ..self, fate: :delivered(turn) } } else { self }
+}
+
+fn Note.is_inside(self, garment: Garment) -> Bool { @fate is :hanging and @garment == garment }
+
+// Takes the mover's turn, or fails with a Refusal.
+pub fn Game.play(edit self, action: Action) {
+  // A refused move changes nothing, and any other takes one turn. Hauling is always allowed.
+  claim if fails { identical(self, old self) }
+  claim if succeeds { @courtyard.moves.size == old @courtyard.moves.size + 1 }
+  claim if action is :haul(_) { fails == (old @courtyard).is_over() }
+
+  // A haul carries every garment the same distance. Other moves touch only the mover's peg.
+  claim if succeeds {
+    every spot: Spot {
+      if action is :haul(distance) {
+        @courtyard.line.at(carried(spot, distance)) == (old @courtyard).line.at(spot)
+      } else if spot != window((old @courtyard).mover()) {
+        @courtyard.line.at(spot) == (old @courtyard).line.at(spot)
+      }
+    }
+  }
+
+  // No note is lost, and one that has been delivered or intercepted stays that way.
+  claim @notes.size >= old @notes.size
+  claim every at, note in old @notes { note.fate is :hanging or @notes[at] == note }
+
+  // A note that stops at its window is delivered, whoever hauled it there.
+  claim if succeeds and action is :haul(_) {
+    every at, note in old @notes {
+      if note.fate is :hanging and @courtyard.line.at(window(note.to)) == note.garment {
+        @notes[at].fate is :delivered(_)
+      }
+    }
+  }
+
+  if @courtyard.is_over() { fail Refusal.game_over }
+  match action {
+    :peg_note => @peg_note()
+    :peg_decoy => @courtyard.perform(:pegged(@courtyard.garment_to_peg()))
+    :haul(distance) => @haul(distance)
+    :search => @search()
+  }
+}
+
+fn Game.peg_note(edit self) {
+  garment = @courtyard.garment_to_peg()
+  if @notes_from(garment.owner).size >= notes_each { fail Refusal.no_notes_left }
+  @courtyard.perform(:pegged(garment))
+  @notes.push(Note { garment, to: @sweethearts.of(garment.owner), fate: :hanging })
+}
+
+fn Game.haul(edit self, distance: Haul) {
+  turn = @courtyard.moves.size
+  @courtyard.perform(:hauled(distance))
+  @notes = @notes.map(note => note.after_haul(@courtyard.line, turn))
+}
+
+fn Game.search(edit self) {
+  garment = @courtyard.garment_to_search()
+  turn = @courtyard.moves.size
+  var finding = Finding { by: @courtyard.mover(), turn, garment, note_for: none }
+  if @notes.find_where(note => note.is_inside(garment)) is some(at) {
+    @notes[at].fate = :intercepted(turn)
+    finding.note_for = @notes[at].to
+  }
+
+  @findings.push(finding)
+  @courtyard.perform(:searched(garment))
+}
