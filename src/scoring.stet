@@ -1,0 +1,33 @@
+// The points at the end of a game.
+import ./game { Game }
+import ./neighbors { Neighbor }
+
+pub const points_for_note = 3
+pub const points_for_naming = 2
+
+// The sweetheart that each neighbor has named for each rival.
+pub type Guesses { named: Map<(Neighbor, Neighbor), Neighbor> }
+
+pub fn Guesses.new() -> Guesses { Guesses { named: Map() } }
+
+pub fn Guesses.record(edit self, guesser: Neighbor, rival: Neighbor, sweetheart: Neighbor) {
+  @named[(guesser, rival)] = sweetheart
+}
+
+pub fn Guesses.get(self, guesser: Neighbor, rival: Neighbor) -> Neighbor? {
+  @named.get((guesser, rival))
+}
+
+pub data Score { delivered: Int, named: Int, points: Int }
+
+pub fn score(player: Neighbor, game: Game, guesses: Guesses) -> Score {
+  delivered = game.notes_from(player).count(note => note.fate is :delivered(_))
+  named = player.rivals().count(rival => guesses.get(player, rival) == game.sweethearts.of(rival))
+  Score { delivered, named, points: delivered * points_for_note + named * points_for_naming }
+}
+
+// Those with the most points. A tie is shared.
+pub fn winners(game: Game, guesses: Guesses) -> List<Neighbor> {
+  points = Neighbor.all.map(player => score(player, game, guesses).points)
+  Neighbor.all.filter(player => points.max() == points[Int(player)])
+}
