@@ -4,7 +4,7 @@
 // garments held notes. A story gains weight when the suspect's hauls would have helped those notes,
 // and is dropped when a search contradicts it.
 import ./clothesline { Garment, Line, shortest_way, window }
-import ./courtyard { Move, hauls, longest_haul }
+import ./courtyard { hauls, longest_haul }
 import ./evidence { Evidence }
 import ./game { notes_each }
 import ./neighbors { Neighbor, possible_sweethearts }
@@ -49,9 +49,9 @@ fn Story.appeal(self, line: Line) -> F64 {
 }
 
 // The chance that the suspect would have chosen this haul, if the story were true.
-fn Story.chance_of_haul(self, move: Move) -> F64 {
-  all_appeal = hauls.sum(distance => @appeal(move.line_before.hauled(distance)))
-  if_sincere = @appeal(move.line_after) / all_appeal
+fn Story.chance_of_haul(self, from: Line, to: Line) -> F64 {
+  all_appeal = hauls.sum(distance => @appeal(from.hauled(distance)))
+  if_sincere = @appeal(to) / all_appeal
   chance_of_bluff / F64(hauls.size) + (1.0 - chance_of_bluff) * if_sincere
 }
 
@@ -67,7 +67,10 @@ fn stories_about(suspect: Neighbor, evidence: Evidence) -> List<Story> {
         stories = stories.flat_map(story => story.after_pegging(garment))
       }
       :hauled(_) => for edit story in stories {
-        if move.by == suspect { story.weight *= story.chance_of_haul(move) }
+        if move.by == suspect {
+          story.weight *= story.chance_of_haul(move.line_before, move.line_after)
+        }
+
         arrived = move.line_after.outside(story.sweetheart)
         story.holding_notes.retain(garment => arrived != garment)
       }
@@ -129,4 +132,19 @@ pub fn Suspicions.chance_of_note_in(self, garment: Garment, to: Neighbor) -> F64
 pub fn Suspicions.likeliest_sweetheart(self, admirer: Neighbor) -> Neighbor {
   admirer.rivals().max_by(other => @chance_of_love(admirer, other))
     else panic("everyone has rivals")
+}
+
+// What `chance_of_love` would become if the admirer made this haul.
+pub fn Suspicions.chance_after_haul(
+  self,
+  admirer: Neighbor,
+  sweetheart: Neighbor,
+  from: Line,
+  to: Line,
+) -> F64 {
+  stories = @stories[Int(admirer)].map(story => {
+    Story { ..story, weight: story.weight * story.chance_of_haul(from, to) }
+  })
+
+  weight_of(stories, sweetheart) / stories.sum(story => story.weight)
 }

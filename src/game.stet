@@ -50,7 +50,7 @@ fn Note.after_haul(self, line: Line, turn: Size) -> Note {
   if has_arrived { Note { ..self, fate: :delivered(turn) } } else { self }
 }
 
-fn Note.is_inside(self, garment: Garment) -> Bool { @fate is :hanging and @garment == garment }
+pub fn Note.is_inside(self, garment: Garment) -> Bool { @fate is :hanging and @garment == garment }
 
 // Takes the mover's turn, or fails with a Refusal.
 pub fn Game.play(edit self, action: Action) {

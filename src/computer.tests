@@ -1,0 +1,54 @@
+import ./sample_games { game_after }
+
+// Fails if a computer tries a move that isn't allowed.
+fn played_out(take game: Game, seed: Int) -> Game {
+  var rng = random.new(seed)
+  while not game.courtyard.is_over() { game.play(choose_action(game, edit rng)) }
+  game
+}
+
+test "computers finish any game with legal moves" (seed: u32) {
+  set_time_limit(120s)
+  actions = hauls.map(distance => Action.haul(distance)) + [:peg_note, :peg_decoy, :search]
+  var rng = random.new(seed), game = game_after([], deal: rng.below(9))
+  for _ in 0..rng.below(70) {
+    game.play(actions[rng.below(actions.size)]) catch _ {}  // A refused move is just not made.
+  }
+
+  expect played_out(game, seed).courtyard.moves.size == 48
+}
+
+test "computers deliver, intercept and hang decoys, and guess well but not perfectly" {
+  set_time_limit(120s)
+  games = 36
+  var delivered = 0, intercepted = 0, decoys = 0, right = 0
+  for seed in 0..games {
+    game = played_out(game_after([], deal: seed % 9), seed)
+    delivered += game.notes.count(note => note.fate is :delivered(_))
+    intercepted += game.notes.count(note => note.fate is :intercepted(_))
+    decoys += game.courtyard.moves.count(move => move.deed is :pegged(_)) - game.notes.size
+    for guesser in Neighbor.all {
+      right += guesser.rivals()
+        .count(rival => guess(guesser, rival, game) == game.sweethearts.of(rival))
+    }
+  }
+
+  expect delivered >= 6 * games and intercepted >= games and decoys >= 4 * games
+
+  // A game has twelve guesses, and luck alone would get four of them right.
+  expect 7 * games <= right <= 10 * games
+}
+
+test "the same visible moves get the same guess, whoever loves whom" {
+  hauling: List<Action> = [:haul(1), :haul(1), :haul(-1), :haul(2)]
+  game = game_after([each(Action.peg_note, :peg_decoy)] + hauling, deal: each(0..9))
+  expect guess(each(Neighbor.bruno, :cleo, :dov), :ada, game) == :bruno
+}
+
+test "a computer's move doesn't depend on what a rival's garment holds" (seed: u32) {
+  var one = random.new(seed), other = random.new(seed)
+
+  // Bruno loves Ada in both deals.
+  expect choose_action(game_after([:peg_note], deal: 0), edit one)
+    == choose_action(game_after([:peg_decoy], deal: 6), edit other)
+}
