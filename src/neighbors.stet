@@ -8,6 +8,9 @@ pub table Neighbor | title: Str {
   dov              | "Dov"
 }
 
+// The person at the keyboard. The other three are computers.
+pub const you = Neighbor.ada
+
 pub fn Neighbor.rivals(self) -> List<Neighbor> { Neighbor.all.filter(other => other != self) }
 
 pub type Sweethearts { beloved: [Neighbor; 4] }

@@ -1,0 +1,102 @@
+// What you're told during a game: the public moves, and your own secrets.
+import ./clothesline { Garment, Line, shortest_way, window }
+import ./courtyard { Move, longest_haul, rounds }
+import ./game { Finding, Game, Note, notes_each }
+import ./neighbors { Neighbor, you }
+import ./picture
+
+pub fn subject(neighbor: Neighbor) -> Text {
+  if neighbor == you { "You" } else { neighbor.title }
+}
+
+pub fn object(neighbor: Neighbor) -> Text {
+  if neighbor == you { "you" } else { neighbor.title }
+}
+
+pub fn possessive(neighbor: Neighbor) -> Text {
+  if neighbor == you { "your" } else { "{neighbor.title}'s" }
+}
+
+pub fn garment_name(garment: Garment) -> Text { "{possessive(garment.owner)} {garment.kind.name}" }
+
+fn signed(distance: Int) -> Text {
+  if distance > 0 { "+{distance}" } else { "{distance}" }
+}
+
+// The latest move, and whatever you alone learned from it.
+pub fn latest_turn(game: Game) -> Text {
+  require not game.courtyard.moves.is_empty()
+
+  turn = game.courtyard.moves.size - 1
+  var lines = as_everyone_saw(game.courtyard.moves[turn])
+  for finding in game.findings {
+    if finding.by == you and finding.turn == turn { lines.push("  * {discovery(finding)}") }
+  }
+
+  for note in game.notes_from(you) {
+    if note.fate == :delivered(turn) {
+      lines.push("  * Unseen, your note slips in at {note.to.title}'s window. Delivered!")
+    } else if note.fate == :intercepted(turn) and game.courtyard.moves[turn].by != you {
+      lines.push("  * Your note was in it! It has been read, and will never arrive.")
+    }
+  }
+
+  lines.join("\n")
+}
+
+fn as_everyone_saw(move: Move) -> List<Text> {
+  who = subject(move.by)
+  s = if move.by == you { "" } else { "s" }
+  match move.deed {
+    :pegged(garment) => {
+      article = if garment.kind is :apron { "an" } else { "a" }
+      ["{who} peg{s} up {article} {garment.kind.name}."]
+    }
+    :hauled(distance) => {
+      heading: List<Text> = ["{who} haul{s} {signed(distance)}."]
+      heading + Neighbor.all.filter_map(neighbor => arrival(move.line_after, neighbor))
+    }
+    :searched(garment) => ["{who} take{s} down {garment_name(garment)} and look{s} inside."]
+  }
+}
+
+fn arrival(line: Line, neighbor: Neighbor) -> Text? {
+  garment = try line.outside(neighbor)
+  "    {garment_name(garment)} stops at {possessive(neighbor)} window"
+}
+
+fn discovery(finding: Finding) -> Text {
+  to = finding.note_for else return "It's empty."
+  writer = finding.garment.owner
+  if writer == you {
+    return "You find your own note, which now will never arrive."
+  }
+
+  "A note! {writer.title} is in love with {object(to)}."
+}
+
+// The courtyard and your own affairs, at the start of your turn.
+pub fn situation(game: Game) -> Text {
+  courtyard = game.courtyard
+  notes = game.notes_from(you)
+  delivered = notes.count(note => note.fate is :delivered(_))
+  garments_left = courtyard.basket(you).size.with_noun("garment", "garments")
+  notes_left = (notes_each - notes.size).with_noun("note", "notes")
+  var lines: List<Text> = [
+    "\n=== Round {courtyard.round()} of {rounds} ===",
+    picture.draw(courtyard.line),
+    "You love {game.sweethearts.of(you).title}. Delivered: {delivered}. Left to peg: {garments_left}, {notes_left}.",
+  ]
+  for note in notes {
+    if note.fate is :hanging { lines.push(whereabouts(note, courtyard.line)) }
+  }
+
+  lines.join("\n")
+}
+
+fn whereabouts(note: Note, line: Line) -> Text {
+  spot = line.find(note.garment) else panic("a hanging note's garment is on the line")
+  way = shortest_way(spot, window(note.to))
+  advice = if way.abs() <= longest_haul { "one haul" } else { "two hauls" }
+  "The note in {garment_name(note.garment)} has {signed(way)} to go ({advice})."
+}

@@ -1,0 +1,46 @@
+import ./game { Action }
+import ./sample_games { game_after }
+
+test "a haul lists what stops at the windows, and tells you of your own delivery" {
+  expect latest_turn(game_after([:peg_note, :peg_note, :haul(3)])) == """
+    Cleo hauls +3.
+        your shirt stops at Bruno's window
+        Bruno's shirt stops at Cleo's window
+      * Unseen, your note slips in at Bruno's window. Delivered!
+    """
+}
+
+test "you learn what your own search finds" {
+  expect latest_turn(game_after([:haul(1), :peg_note, :haul(-1), :haul(-2), :search]))
+    == "You take down Bruno's shirt and look inside.\n  * A note! Bruno is in love with Cleo."
+  expect latest_turn(game_after([:haul(1), :peg_decoy, :haul(-1), :haul(-2), :search]))
+    == "You take down Bruno's shirt and look inside.\n  * It's empty."
+  expect latest_turn(game_after([:peg_note, :peg_note, :peg_note, :peg_note, :search]))
+    .ends_with("You find your own note, which now will never arrive.")
+}
+
+test "you're told when your note is intercepted" {
+  expect latest_turn(game_after([:peg_note, :haul(-1), :haul(-2), :search])) == """
+    Dov takes down your shirt and looks inside.
+      * Your note was in it! It has been read, and will never arrive.
+    """
+}
+
+test "the situation says how far each of your notes has to go" {
+  near = situation(game_after([:peg_note, :haul(3), :peg_decoy, :peg_decoy, :peg_note, :haul(1)]))
+  expect near.contains("You love Bruno. Delivered: 1. Left to peg: 4 garments, 1 note.")
+  expect near.ends_with("The note in your sock has +2 to go (one haul).")
+  expect situation(game_after([:peg_note, :haul(-2)])).ends_with("has +5 to go (two hauls).")
+}
+
+test "until you search, you're told nothing of your rivals' secrets" (actions: List<Action>) {
+  // You love Bruno in both deals. In the second, your rivals love others, and write no notes.
+  var one = game_after([], deal: 1), other = game_after([], deal: 2)
+  for action in actions {
+    is_yours = one.courtyard.mover() == you
+    if is_yours and action is :search { continue }
+    one.play(action) catch _ { continue }
+    other.play(if action is :peg_note and not is_yours { :peg_decoy } else { action })
+    expect latest_turn(one) == latest_turn(other) and situation(one) == situation(other)
+  }
+}
