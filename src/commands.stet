@@ -1,0 +1,68 @@
+// What you can type, and what you're told if it won't do.
+import ./courtyard { Haul, Refusal, longest_haul, rounds }
+import ./game { Action, notes_each }
+import ./neighbors { Neighbor, you }
+import ./scoring { points_for_naming, points_for_note }
+
+pub const help: Text = """
+  You are Ada. You, Bruno, Cleo and Dov share one looped clothesline, and each
+  of you secretly loves a different neighbor. Each turn, do one thing:
+
+    note     peg up a garment with one of your {notes_each} love notes inside
+    decoy    peg up an empty one, which looks just the same
+    haul N   move the whole line: +1 to +{longest_haul} with the arrows, -1 to -{longest_haul} against
+    search   take down what hangs outside your window, and keep any note in it
+
+  A note is secretly delivered when anyone's haul STOPS it at the right window.
+  After {rounds} rounds, everyone guesses who loves whom. Each delivered note
+  scores {points_for_note}, and each rival's sweetheart that you name scores {points_for_naming}.
+  The neighbors watch where you haul your laundry, so lay a false trail.
+
+  These don't take a turn: look, help, quit.
+  """
+
+pub type Command = act(Action) | look | help | quit
+
+pub table Mistake | advice: Str {
+  unknown_word    | "Type note, decoy, haul N or search, or help for the rules."
+  bad_distance    | "Haul 1, 2 or 3 pegs either way, as in: haul +2, or haul -1."
+}
+
+pub table explain(refusal: Refusal) -> Str {
+  :game_over         => "The game is over."
+  :peg_taken         => "Something already hangs outside your window. Search it, or haul."
+  :basket_empty      => "You have no garments left to peg up."
+  :no_notes_left     => "You have no notes left, but you can still peg up a decoy."
+  :nothing_to_search => "Nothing hangs outside your window."
+}
+
+// Fails with a Mistake.
+pub fn parse_command(line: Str) -> Command {
+  lowered = line.lower_ascii()
+  match lowered.words().list() {
+    ["note" | "n"] | ["peg", "note"] => :act(:peg_note)
+    ["decoy" | "d"] | ["peg", "decoy"] => :act(:peg_decoy)
+    ["search" | "s"] => :act(:search)
+    ["haul" | "h", distance] => :act(:haul(parse_haul(distance)))
+    ["haul" | "h", ..] => fail Mistake.bad_distance
+    [distance] if distance.to_int() is not none => :act(:haul(parse_haul(distance)))
+    ["look" | "l"] => :look
+    ["help" | "?"] => :help
+    ["quit"] => :quit
+    else => fail Mistake.unknown_word
+  }
+}
+
+fn parse_haul(word: Str) -> Haul {
+  distance = word.to_int() else fail Mistake.bad_distance
+  Haul.of(distance) else fail Mistake.bad_distance
+}
+
+pub fn is_quit(line: Str) -> Bool { line.trim().equals_no_case_ascii("quit") }
+
+// Reads a name, its initial, or "me".
+pub fn parse_neighbor(line: Str) -> Neighbor? {
+  word = line.trim().lower_ascii()
+  if word == "me" { return you }
+  Neighbor.all.first_where(each => word == each.name or word == each.name.first_bytes(1))
+}

@@ -1,0 +1,22 @@
+test "each move has a long and a short form" {
+  expect parse_command(each("note", "n", "peg note", "  NOTE ")) == :act(:peg_note)
+  expect parse_command(each("decoy", "d", "peg\tdecoy")) == :act(:peg_decoy)
+  expect parse_command(each("search", "s")) == :act(:search)
+  expect parse_command(each("haul 2", "haul +2", "h 2", "+2", "2")) == :act(:haul(2))
+  expect parse_command(each("haul -3", "-3")) == :act(:haul(-3))
+}
+
+test "a haul needs one distance that's in range" {
+  line = each("haul", "haul 0", "haul 4", "-4", "haul far", "haul 1 2", "haul 99999999999999999999")
+  expect parse_command(line) fails :bad_distance
+}
+
+test "anything else is unknown" {
+  expect parse_command(each("", "peg", "note bruno", "é")) fails :unknown_word
+}
+
+test "a neighbor is named in full or by an initial" {
+  expect parse_neighbor(each("Cleo", " c ")) == :cleo
+  expect parse_neighbor(each("me", "ada")) == :ada
+  expect parse_neighbor(each("", "cl", "zed")) is none
+}
