@@ -1,1 +1,120 @@
-fn main() { Console.print("NOTES ON THE CLOTHESLINE") }
+// Plays one game, by reading and printing whole lines. This is the only module that uses ports.
+import cli
+import io
+import random { Rng }
+import ./commands
+import ./computer
+import ./finale { finale }
+import ./game { Game }
+import ./narration
+import ./neighbors { Neighbor, possible_sweethearts, you }
+import ./scoring { Guesses }
+
+// Notes on the Clothesline: get your love notes to the right window, and don't be found out.
+data Options {
+  seed: Int?,  // the same seed and the same moves give the same game
+}
+
+Options is cli.Cli
+
+// You typed quit, or the input ended.
+type Quit {}
+
+fn main() -> u8 {
+  options = cli.read<Options>("clothesline") catch e { return cli.report(e) }
+  seed = options.seed else Random.below(1_000_000)
+  play_game(seed) catch e {
+    match e {
+      Quit(_) => Console.print("You close your shutters, and everyone keeps their secrets.")
+      io.Error(problem) => return io.report(1, "clothesline: {problem}")
+    }
+  }
+
+  Console.print("(To play this deal again: --seed {seed})")
+  0
+}
+
+fn play_game(seed: Int) {
+  var input = io.stdin(), rng = random.new(seed)
+  var game = Game.new(rng.choice(possible_sweethearts()) else panic("there are nine deals"))
+  Console.print("NOTES ON THE CLOTHESLINE\n\n{commands.help}")
+  while not game.courtyard.is_over() {
+    if game.courtyard.mover() == you {
+      take_your_turn(edit game, edit input)
+    } else {
+      take_computer_turn(edit game, edit rng)
+    }
+
+    Console.print(narration.latest_turn(game))
+  }
+
+  Console.print("\n=== Dusk: who loves whom? ===")
+  Console.print(finale(game, collect_guesses(game, edit input)))
+}
+
+fn take_your_turn(edit game: Game, edit input: io.Reader) {
+  Console.print(narration.situation(game))
+  loop {
+    match ask_for_command(edit input) {
+      :act(action) => {
+        game.play(action) catch refusal {
+          Console.print(commands.explain(refusal))
+          continue
+        }
+
+        return
+      }
+      :look => Console.print(narration.situation(game))
+      :help => Console.print(commands.help)
+      :quit => fail Quit {}
+    }
+  }
+}
+
+fn take_computer_turn(edit game: Game, edit rng: Rng) {
+  action = computer.choose_action(game, edit rng)
+  game.play(action) catch _ { panic("a computer only chooses legal moves") }
+}
+
+fn collect_guesses(game: Game, edit input: io.Reader) -> Guesses {
+  var guesses = Guesses.new()
+  for guesser in Neighbor.all {
+    for rival in guesser.rivals() {
+      named = if guesser == you {
+        ask_for_guess(rival, edit input)
+      } else {
+        computer.guess(guesser, rival, game)
+      }
+
+      guesses.record(guesser, rival, named)
+    }
+  }
+
+  guesses
+}
+
+fn ask_for_command(edit input: io.Reader) -> commands.Command {
+  loop {
+    line = ask("Your move? (note, decoy, haul N, search)", edit input)
+    return commands.parse_command(line) catch mistake {
+      Console.print(mistake.advice)
+      continue
+    }
+  }
+}
+
+fn ask_for_guess(rival: Neighbor, edit input: io.Reader) -> Neighbor {
+  choices = rival.rivals().map(other => if other == you { "me" } else { other.title }).join(", ")
+  loop {
+    line = ask("Who does {rival.title} love? ({choices})", edit input)
+    if commands.is_quit(line) { fail Quit {} }
+    if commands.parse_neighbor(line) is some(named) and named != rival { return named }
+    Console.print("Type one of those three.")
+  }
+}
+
+fn ask(question: Str, edit input: io.Reader) -> Text {
+  Console.print(question)
+  line = input.read_line() else fail Quit {}
+  line.utf8_lossy()
+}

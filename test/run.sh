@@ -1,0 +1,28 @@
+#!/bin/sh
+# Plays the built program, $PROGRAM, to its finale. It runs in an empty folder.
+set -eu
+
+whole_game() {
+  for round in 1 2 3 4 5 6 7 8 9 10 11 12; do echo 'haul -2'; done
+  printf 'me\r\nbruno\ncleo'
+}
+
+expect_finale() {
+  grep -q 'The washing comes in' out && grep -qE 'wins?!$' out || { cat out; exit 1; }
+}
+
+for seed in $(seq 1 30) -1 9223372036854775807 -9223372036854775808; do
+  whole_game | "$PROGRAM" --seed="$seed" > out
+  expect_finale
+
+  # Every line is plain text that fits an 80-column terminal.
+  if LC_ALL=C grep -E '.{81}|[^ -~]' out; then exit 1; fi
+done
+
+# A 20 MB line and bytes that aren't text are only mistakes.
+{
+  head -c 20000000 /dev/zero | tr '\0' x
+  printf '\n\377\376\033[2J\n'
+  whole_game
+} | "$PROGRAM" > out
+expect_finale
