@@ -18,10 +18,10 @@ pub const help: Text = """
   scores {points_for_note}, and each rival's sweetheart that you name scores {points_for_naming}.
   The neighbors watch where you haul your laundry, so lay a false trail.
 
-  These don't take a turn: look, help, quit.
+  These don't take a turn: look, clues, help, quit.
   """
 
-pub type Command = act(Action) | look | help | quit
+pub type Command = act(Action) | look | clues | help | quit
 
 pub table Mistake | advice: Str {
   unknown_word    | "Type note, decoy, haul N or search, or help for the rules."
@@ -47,6 +47,7 @@ pub fn parse_command(line: Str) -> Command {
     ["haul" | "h", ..] => fail Mistake.bad_distance
     [distance] if distance.to_int() is not none => :act(:haul(parse_haul(distance)))
     ["look" | "l"] => :look
+    ["clues" | "c"] => :clues
     ["help" | "?"] => :help
     ["quit"] => :quit
     else => fail Mistake.unknown_word

@@ -2,8 +2,10 @@
 import cli
 import io
 import random { Rng }
+import ./clues { clues }
 import ./commands
 import ./computer
+import ./evidence { evidence_for }
 import ./finale { finale }
 import ./game { Game }
 import ./narration
@@ -49,6 +51,7 @@ fn play_game(seed: Int) {
   }
 
   Console.print("\n=== Dusk: who loves whom? ===")
+  Console.print(clues(evidence_for(you, game)))
   Console.print(finale(game, collect_guesses(game, edit input)))
 }
 
@@ -65,6 +68,7 @@ fn take_your_turn(edit game: Game, edit input: io.Reader) {
         return
       }
       :look => Console.print(narration.situation(game))
+      :clues => Console.print(clues(evidence_for(you, game)))
       :help => Console.print(commands.help)
       :quit => fail Quit {}
     }

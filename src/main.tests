@@ -27,10 +27,11 @@ test "a seed repeats a whole game" with scenarios {
 
 test "mistakes and free commands cost neither a turn nor a guess" with scenarios {
   with_program(() => {
-    clumsy = "\ndance\nhaul 4\nsearch\nhelp\nlook\n{twelve_moves}bruno\nzed\nme\ndov\nb\n"
+    clumsy = "\ndance\nhaul 4\nsearch\nhelp\nlook\nclues\n{twelve_moves}bruno\nzed\nme\ndov\nb\n"
     expect ending(clumsy) == ending(twelve_moves + "me\ndov\nb\n")
     expect transcript(clumsy).contains("\nNothing hangs outside your window.\n")
     expect transcript(clumsy).count("Type one of those three.") == 2
+    expect transcript(clumsy).count("Where they have hauled") == 2
   })
 }
 
