@@ -52,14 +52,21 @@ fn correspondence(writer: Neighbor, game: Game, guesses: Guesses) -> Text {
   decoys = decoys_from(writer, game)
   if not decoys.is_empty() { lines.push("  Decoys: {decoys.join(", ")}.") }
 
-  verdicts = writer.rivals().filter_map(guesser => {
-    named = try guesses.get(guesser, writer)
-    mark = if named == game.sweethearts.of(writer) { "right" } else { "wrong" }
-    "{subject(guesser)} named {named.title} ({mark})."
-  })
+  for guesser in writer.rivals() {
+    named = guesses.get(guesser, writer) else continue
+    lines.push("  {subject(guesser)} {how_it_went(guesser, named, game.sweethearts.of(writer))}.")
+  }
 
-  lines.push("  {verdicts.join(" ")}")
   lines.join("\n")
+}
+
+fn how_it_went(guesser: Neighbor, named: Neighbor, sweetheart: Neighbor) -> Text {
+  if named == sweetheart { return "guessed it" }
+  if named == guesser {
+    "wrongly expected to be the one"
+  } else {
+    "wrongly suspected {object(named)}"
+  }
 }
 
 fn outcome(note: Note, game: Game) -> Text {

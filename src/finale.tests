@@ -17,7 +17,7 @@ test "the finale reveals every note, decoy and guess" {
   ])
   var guesses = Guesses.new()
   for rival in you.rivals() {
-    guesses.record(rival, you, :bruno)
+    guesses.record(rival, you, if rival is :bruno { :bruno } else { :cleo })
     guesses.record(you, rival, you)
   }
 
@@ -28,32 +28,34 @@ test "the finale reveals every note, decoy and guess" {
     You love Bruno.
       "I have washed this three times this week, just to see you."
           in the shirt, delivered in round 3 by Bruno's haul
-      Bruno named Bruno (right). Cleo named Bruno (right). Dov named Bruno (right).
+      Bruno guessed it.
+      Cleo wrongly expected to be the one.
+      Dov wrongly suspected Cleo.
 
     Bruno loves Cleo.
       "The extra loaf on your step was no mistake. None of them were."
           in the shirt, delivered in round 3 by Bruno's haul
-      You named Ada (wrong).
+      You wrongly expected to be the one.
 
     Cleo loves Dov.
       Not a word was written.
       Decoys: shirt.
-      You named Ada (wrong).
+      You wrongly expected to be the one.
 
     Dov loves you.
       "The slow piece that I practice every night has your name on it."
           in the shirt, taken down in round 2 by Cleo
       "I own four socks. The rest of this laundry is an excuse."
           in the sock, still on the line
-      You named Ada (right).
+      You guessed it.
 
     Everyone is loved, and nobody is loved back. There's always next washday.
 
            Delivered  Named  Points
     You            1      1       5
     Bruno          1      1       5
-    Cleo           0      1       2
-    Dov            0      1       2
+    Cleo           0      0       0
+    Dov            0      0       0
 
     You and Bruno share the win!
     """

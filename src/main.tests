@@ -19,8 +19,13 @@ fn ending(input: Str) -> Text {
 test "a seed repeats a whole game" with scenarios {
   with_program(() => {
     output = transcript(twelve_moves + "me\ndov\nb\n")
-    expect output.count("=== Round") == 12 and output.count(" named ") == 12
-    expect output.contains("You named Ada") and output.contains("You named Bruno")
+    expect output.count("=== Round") == 12
+    expect output.count(" guessed it.") + output.count(" wrongly ") == 12
+
+    // In this deal Bruno loves you, Cleo loves Bruno and Dov loves Cleo.
+    expect output.count("You guessed it.") == 1
+    expect output.contains("You wrongly suspected Dov.")
+    expect output.contains("You wrongly suspected Bruno.")
     expect output == transcript(twelve_moves + "me\ndov\nb\n")
   })
 }
