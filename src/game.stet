@@ -70,8 +70,12 @@ pub fn Game.play(edit self, action: Action) {
     }
   }
 
-  // No note is lost, and one that has been delivered or intercepted stays that way.
+  // No note is lost or readdressed, and one that has been delivered or intercepted stays that way.
   claim @notes.size >= old @notes.size
+  claim every at, note in old @notes {
+    @notes[at].garment == note.garment and @notes[at].to == note.to
+  }
+
   claim every at, note in old @notes { note.fate is :hanging or @notes[at] == note }
 
   // A note that stops at its window is delivered, whoever hauled it there.
