@@ -16,3 +16,16 @@
 5. Nobody can tell my note from a decoy without searching it.
 6. I score for my delivered notes and the rivals' sweethearts that I name, and for nothing else.
 7. A mistyped or impossible move never costs me my turn.
+
+## Other rules
+- You are Ada, and move first. Turns then go clockwise: Bruno, Cleo, Dov.
+- The loop has twelve pegs, and a window at every third.
+- Each of the nine ways to deal the sweethearts is equally likely.
+- Garments are pegged up in a fixed order, and one that's taken down doesn't come back.
+- After a delivery, the garment stays on the line, empty.
+- You may search your own garment to free the peg, and you lose any note that's in it.
+- Everyone sees a search, but only the searcher and the garment's owner know what it found.
+- A computer's moves, unlike its guesses, also use its own sweetheart and its own notes.
+- A wrong name costs nothing, and you may give the same name for several rivals.
+- A tie for the most points is a shared win.
+- `quit`, or the end of the input, ends the game with no finale and exit code 0.
