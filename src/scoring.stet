@@ -21,6 +21,15 @@ pub fn Guesses.get(self, guesser: Neighbor, rival: Neighbor) -> Neighbor? {
 pub data Score { delivered: Int, named: Int, points: Int }
 
 pub fn score(player: Neighbor, game: Game, guesses: Guesses) -> Score {
+  // Every note of the player's that arrived counts, as does every rival that they named rightly.
+  claim result.delivered
+    == game.notes.count(note => note.garment.owner == player and note.fate is :delivered(_))
+  claim result.named == Neighbor.all.count(other => {
+    other != player and guesses.get(player, other) == game.sweethearts.of(other)
+  })
+
+  claim result.points == 3 * result.delivered + 2 * result.named
+
   delivered = game.notes_from(player).count(note => note.fate is :delivered(_))
   named = player.rivals().count(rival => guesses.get(player, rival) == game.sweethearts.of(rival))
   Score { delivered, named, points: delivered * points_for_note + named * points_for_naming }
@@ -28,6 +37,12 @@ pub fn score(player: Neighbor, game: Game, guesses: Guesses) -> Score {
 
 // Those with the most points. A tie is shared.
 pub fn winners(game: Game, guesses: Guesses) -> List<Neighbor> {
+  claim every player: Neighbor {
+    result.has(player) == Neighbor.all.all(other => {
+      score(other, game, guesses).points <= score(player, game, guesses).points
+    })
+  }
+
   points = Neighbor.all.map(player => score(player, game, guesses).points)
   Neighbor.all.filter(player => points.max() == points[Int(player)])
 }

@@ -1,3 +1,4 @@
+import ./game { Action }
 import ./sample_games { game_after }
 
 test "a delivered note scores for its writer, and not for its hauler or its reader" {
@@ -27,4 +28,34 @@ test "a tie is shared" {
   guesses.record(:bruno, :ada, :bruno)
   guesses.record(:dov, :ada, :bruno)
   expect winners(game_after([]), guesses) == [:bruno, :dov]
+}
+
+// Ada pegs up a note in each of the first rounds, and Bruno hauls it to his window. Then Cleo and
+// Dov move the line on.
+fn game_with_deliveries(count: Int) -> Game {
+  var actions = List<Action>()
+  for _ in 0..count { actions += [:peg_note, :haul(3), :haul(-1), :haul(2)] }
+  game_after(actions)
+}
+
+test "every delivered note scores 3, and every right name scores 2" {
+  points = [[0, 2, 4, 6], [3, 5, 7, 9], [6, 8, 10, 12], [9, 11, 13, 15]]
+  (delivered, named) = (each(0..=3), each(0..=3))
+  game = game_with_deliveries(delivered)
+  var guesses = Guesses.new()
+  for at, rival in Neighbor.ada.rivals() {
+    guesses.record(:ada, rival, if at < named { game.sweethearts.of(rival) } else { :bruno })
+  }
+
+  expect score(:ada, game, guesses) == Score { delivered, named, points: points[delivered][named] }
+}
+
+test "three right names beat one delivered note, and tie with two" {
+  var guesses = Guesses.new()
+  guesses.record(:dov, :ada, :bruno)
+  guesses.record(:dov, :bruno, :cleo)
+  guesses.record(:dov, :cleo, :dov)
+  expect winners(game_with_deliveries(1), guesses) == [:dov]
+  expect winners(game_with_deliveries(2), guesses) == [:ada, :dov]
+  expect winners(game_with_deliveries(3), guesses) == [:ada]
 }
