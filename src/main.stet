@@ -22,6 +22,17 @@ Options is cli.Cli
 // You typed quit, or the input ended.
 type Quit {}
 
+// Each computer's guesses in the finale are those of `computer.guess`, which uses no secrets.
+claim before finale(game, guesses) {
+  every guesser in Neighbor.all { are_deduced(guesses, guesser, guesser.rivals(), game) }
+}
+
+spec fn are_deduced(guesses: Guesses, guesser: Neighbor, rivals: [Neighbor], game: Game) -> Bool {
+  guesser == you or every rival in rivals {
+    guesses.get(guesser, rival) == computer.guess(guesser, rival, game)
+  }
+}
+
 fn main() -> u8 {
   options = cli.read<Options>("clothesline") catch e { return cli.report(e) }
   seed = options.seed else Random.below(1_000_000)
@@ -80,10 +91,20 @@ fn take_computer_turn(edit game: Game, edit rng: Rng) {
   game.play(action) catch _ { panic("a computer only chooses legal moves") }
 }
 
+// The guesser has named someone for this rival: you by typing it, and a computer by deduction.
 fn collect_guesses(game: Game, edit input: io.Reader) -> Guesses {
+  claim if succeeds {
+    every guesser in Neighbor.all { are_deduced(result, guesser, guesser.rivals(), game) }
+  }
+
   var guesses = Guesses.new()
-  for guesser in Neighbor.all {
-    for rival in guesser.rivals() {
+  for done, guesser in Neighbor.all {
+    invariant every one in Neighbor.all[..done] { are_deduced(guesses, one, one.rivals(), game) }
+
+    for at, rival in guesser.rivals() {
+      invariant every one in Neighbor.all[..done] { are_deduced(guesses, one, one.rivals(), game) }
+      invariant are_deduced(guesses, guesser, guesser.rivals()[..at], game)
+
       named = if guesser == you {
         ask_for_guess(rival, edit input)
       } else {

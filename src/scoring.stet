@@ -8,9 +8,22 @@ pub const points_for_naming = 2
 // The sweetheart that each neighbor has named for each rival.
 pub type Guesses { named: Map<(Neighbor, Neighbor), Neighbor> }
 
-pub fn Guesses.new() -> Guesses { Guesses { named: Map() } }
+pub fn Guesses.new() -> Guesses {
+  claim every guesser: Neighbor {
+    every rival: Neighbor { result.get(guesser, rival) is none }
+  }
+
+  Guesses { named: Map() }
+}
 
 pub fn Guesses.record(edit self, guesser: Neighbor, rival: Neighbor, sweetheart: Neighbor) {
+  claim every one: Neighbor {
+    every other: Neighbor {
+      is_this_guess = one == guesser and other == rival
+      @get(one, other) == if is_this_guess { sweetheart } else { (old self).get(one, other) }
+    }
+  }
+
   @named[(guesser, rival)] = sweetheart
 }
 
