@@ -3,7 +3,7 @@ import random { Rng }
 import ./clothesline { Garment, Kind, Line }
 import ./courtyard { Haul, hauls, rounds }
 import ./deduction { Suspicions, prospect }
-import ./evidence { Evidence, evidence_for }
+import ./evidence { Evidence, evidence_for, look_alike }
 import ./game { Action, Game, Note, notes_each }
 import ./neighbors { Neighbor }
 
@@ -22,11 +22,16 @@ pub proof fn guesses_use_no_secrets(guesser: Neighbor, rival: Neighbor, one: Gam
 }
 
 // The move that the computer makes for the neighbor whose turn it is.
-pub fn choose_action(game: Game, edit rng: Rng) -> Action {
-  var options = Mind.of_mover(game).options()
-  for edit option in options { option.worth += whim * rng.float() }
-  best = options.max_by(option => option.worth) else panic("hauling is always an option")
-  best.action
+pub fn choose_action(game: Game, edit rng: Rng) -> Action { Mind.of_mover(game).choose(edit rng) }
+
+// This is here to be proved. With the same luck, a computer makes the same move in any two games
+// that look the same from its window.
+pub fn moves_use_no_secrets(one: Game, other: Game, rng: Rng) -> Bool {
+  require look_alike(one.courtyard.mover(), one, other)
+  claim result
+
+  var one_rng = copy rng, other_rng = copy rng
+  choose_action(one, edit one_rng) == choose_action(other, edit other_rng)
 }
 
 // Worth is measured in delivered notes.
@@ -74,6 +79,13 @@ fn Mind.of_mover(game: Game) -> Mind {
     suspicions,
     gossip,
   }
+}
+
+fn Mind.choose(self, edit rng: Rng) -> Action {
+  var options = @options()
+  for edit option in options { option.worth += whim * rng.float() }
+  best = options.max_by(option => option.worth) else panic("hauling is always an option")
+  best.action
 }
 
 fn Mind.options(self) -> List<Option> {

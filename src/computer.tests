@@ -1,4 +1,4 @@
-import ./sample_games { game_after }
+import ./sample_games { game_after, twin_games }
 
 // Fails if a computer tries a move that isn't allowed.
 fn played_out(take game: Game, seed: Int) -> Game {
@@ -51,4 +51,20 @@ test "a computer's move doesn't depend on what a rival's garment holds" (seed: u
   // Bruno loves Ada in both deals.
   expect choose_action(game_after([:peg_note], deal: 0), edit one)
     == choose_action(game_after([:peg_decoy], deal: 6), edit other)
+}
+
+test "no move or guess in a whole game depends on a rival's secrets" {
+  set_time_limit(120s)
+  (observer, seed) = (each(Neighbor.bruno, :cleo, :dov), each(0..8))
+  for (one, other) in twin_games(observer, seed) {
+    // If this were false, the proofs that require it would leave these games out.
+    expect look_alike(observer, one, other)
+    if one.courtyard.is_over() {
+      for rival in observer.rivals() {
+        expect guess(observer, rival, one) == guess(observer, rival, other)
+      }
+    } else if one.courtyard.mover() == observer {
+      expect moves_use_no_secrets(one, other, random.new(seed))
+    }
+  }
 }

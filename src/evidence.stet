@@ -17,6 +17,17 @@ pub fn Evidence.finding_on(self, turn: Size) -> Finding? {
   @findings.first_where(finding => finding.turn == turn)
 }
 
+// The games agree on all that the observer may know: what's public, what their own searches found,
+// whom they love, and what has become of their own notes. Proofs and tests compare such games.
+pub fn look_alike(observer: Neighbor, one: Game, other: Game) -> Bool {
+  one.courtyard == other.courtyard
+    and one.findings.filter(finding => finding.by == observer)
+      == other.findings.filter(finding => finding.by == observer)
+    and one.sweethearts.of(observer) == other.sweethearts.of(observer)
+    and one.notes.filter(note => note.garment.owner == observer)
+      == other.notes.filter(note => note.garment.owner == observer)
+}
+
 fn is_pegging(action: Action) -> Bool { action is :peg_note | :peg_decoy }
 
 // This is here to be proved. Two games that look the same to an observer still do after a move,
