@@ -22,6 +22,16 @@ Options is cli.Cli
 // You typed quit, or the input ended.
 type Quit {}
 
+// Your moves are the ones that you typed. A computer's come from `choose_action`, which uses no
+// secrets.
+claim before Game.play(game, action) {
+  if game.courtyard.mover() == you {
+    last ask_for_command returned command and command == :act(action)
+  } else {
+    last computer.choose_action(seen, _) returned chosen and seen == game and chosen == action
+  }
+}
+
 // Each computer's guesses in the finale are those of `computer.guess`, which uses no secrets.
 claim before finale(game, guesses) {
   every guesser in Neighbor.all { are_deduced(guesses, guesser, guesser.rivals(), game) }
@@ -67,8 +77,19 @@ fn play_game(seed: Int) {
 }
 
 fn take_your_turn(edit game: Game, edit input: io.Reader) {
+  require game.courtyard.mover() == you
+
+  // However many mistakes come first, your turn only ends with one move that was allowed.
+  claim if succeeds {
+    game.courtyard.moves.size == old game.courtyard.moves.size + 1
+  }
+
+  claim if fails { identical(game, old game) }
+
   Console.print(narration.situation(game))
   loop {
+    invariant identical(game, old game)
+
     match ask_for_command(edit input) {
       :act(action) => {
         game.play(action) catch refusal {
