@@ -32,6 +32,11 @@ claim before Game.play(game, action) {
   }
 }
 
+// Your notebook is never written from anyone else's searches.
+claim before clues(evidence) {
+  every finding in evidence.findings { finding.by == you }
+}
+
 // Each computer's guesses in the finale are those of `computer.guess`, which uses no secrets.
 claim before finale(game, guesses) {
   every guesser in Neighbor.all { are_deduced(guesses, guesser, guesser.rivals(), game) }

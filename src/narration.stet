@@ -1,6 +1,7 @@
 // What you're told during a game: the public moves, and your own secrets.
 import ./clothesline { Garment, Line, shortest_way, window }
 import ./courtyard { Move, longest_haul, rounds }
+import ./evidence { Evidence, evidence_for, look_alike }
 import ./game { Finding, Game, Note, notes_each }
 import ./neighbors { Neighbor, you }
 import ./picture
@@ -27,16 +28,19 @@ fn signed(distance: Int) -> Text {
 pub fn latest_turn(game: Game) -> Text {
   require not game.courtyard.moves.is_empty()
 
-  turn = game.courtyard.moves.size - 1
-  var lines = as_everyone_saw(game.courtyard.moves[turn])
-  for finding in game.findings {
-    if finding.by == you and finding.turn == turn { lines.push("  * {discovery(finding)}") }
-  }
+  latest_turn_from(evidence_for(you, game), game.notes_from(you))
+}
 
-  for note in game.notes_from(you) {
+fn latest_turn_from(evidence: Evidence, your_notes: [Note]) -> Text {
+  moves = evidence.courtyard.moves
+  turn = moves.size - 1
+  var lines = as_everyone_saw(moves[turn])
+  if evidence.finding_on(turn) is some(finding) { lines.push("  * {discovery(finding)}") }
+
+  for note in your_notes {
     if note.fate == :delivered(turn) {
       lines.push("  * Unseen, your note slips in at {note.to.title}'s window. Delivered!")
-    } else if note.fate == :intercepted(turn) and game.courtyard.moves[turn].by != you {
+    } else if note.fate == :intercepted(turn) and moves[turn].by != you {
       lines.push("  * Your note was in it! It has been read, and will never arrive.")
     }
   }
@@ -99,4 +103,11 @@ fn whereabouts(note: Note, line: Line) -> Text {
   way = shortest_way(spot, window(note.to))
   advice = if way.abs() <= longest_haul { "one haul" } else { "two hauls" }
   "The note in {garment_name(note.garment)} has {signed(way)} to go ({advice})."
+}
+
+// What you're told is the same in any two games that look the same from your window.
+pub proof fn narration_keeps_secrets(one: Game, other: Game) {
+  require look_alike(you, one, other)
+  claim situation(one) == situation(other)
+  claim one.courtyard.moves.is_empty() or latest_turn(one) == latest_turn(other)
 }

@@ -1,5 +1,5 @@
 import ./game { Action }
-import ./sample_games { game_after }
+import ./sample_games { game_after, twin_games }
 
 test "a haul lists what stops at the windows, and tells you of your own delivery" {
   expect latest_turn(game_after([:peg_note, :peg_note, :haul(3)])) == """
@@ -43,4 +43,23 @@ test "until you search, you're told nothing of your rivals' secrets" (actions: L
     other.play(if action is :peg_note and not is_yours { :peg_decoy } else { action })
     expect latest_turn(one) == latest_turn(other) and situation(one) == situation(other)
   }
+}
+
+test "your searches tell you nothing but what they find" (seed: u32) {
+  for (one, other) in twin_games(you, seed) {
+    expect latest_turn(one) == latest_turn(other) and situation(one) == situation(other)
+  }
+}
+
+test "you aren't told what a rival's search finds, even after one of your own" {
+  yours: List<Action> = [:peg_decoy, :haul(1), :haul(1), :haul(-2), :search]
+  cleos: List<Action> = [
+    each(Action.peg_note, :peg_decoy),
+    :haul(3),
+    :haul(1),
+    :haul(1),
+    :haul(-2),
+    :search,
+  ]
+  expect latest_turn(game_after(yours + cleos)) == "Cleo takes down Bruno's shirt and looks inside."
 }
