@@ -1,5 +1,7 @@
 // These tests run the real main on a simulated machine.
 import server/scenarios { becomes_true, run_command, start_command }
+import ./game { Action }
+import ./sample_games { random_action }
 
 fn with_program(scene: fn()) { scenarios.run(main, autostart: false, scene) }
 
@@ -69,4 +71,113 @@ test "each question is printed before its answer is read" with scenarios {
 
 test "a seed has to be a number" with scenarios {
   with_program(() => { expect run_command("--seed soon").exit_code == 2 })
+}
+
+// A game that's played without main: what's typed in it, and all that should be printed.
+data Script { input: Text = "", output: Text = "" }
+
+fn Script.print(edit self, text: Str) { @output.add("{text}\n") }
+
+fn Script.answer(edit self, question: Str, line: Str) {
+  @print(question)
+  @input.add("{line}\n")
+}
+
+const your_move = "Your move? (note, decoy, haul N, search)"
+
+table typed(action: Action) -> Text {
+  :peg_note       => "note"
+  :peg_decoy      => "decoy"
+  :haul(distance) => "haul {distance}"
+  :search         => "search"
+}
+
+// Tries random moves until one is allowed, with free commands and typing mistakes among them.
+fn Script.add_your_turn(edit self, edit game: Game, edit whim: Rng) {
+  @print(narration.situation(game))
+  asides: List<(Text, Text)> = [
+    ("clues", clues(evidence_for(:ada, game))),
+    ("look", narration.situation(game)),
+    ("help", commands.help),
+    ("haul 4", commands.Mistake.bad_distance.advice),
+    ("dance", commands.Mistake.unknown_word.advice),
+  ]
+  loop {
+    if asides.get(whim.below(2 * asides.size)) is some((line, reply)) {
+      @answer(your_move, line)
+      @print(reply)
+    }
+
+    action = random_action(edit whim)
+    @answer(your_move, typed(action))
+    game.play(action) catch refusal {
+      @print(commands.explain(refusal))
+      continue
+    }
+
+    return
+  }
+}
+
+fn Script.add_guesses(edit self, game: Game, edit whim: Rng) -> Guesses {
+  questions: List<(Neighbor, Text)> = [
+    (:bruno, "Who does Bruno love? (me, Cleo, Dov)"),
+    (:cleo, "Who does Cleo love? (me, Bruno, Dov)"),
+    (:dov, "Who does Dov love? (me, Bruno, Cleo)"),
+  ]
+  var guesses = Guesses.new()
+  for (neighbor, question) in questions {
+    named = neighbor.rivals()[whim.below(3)]
+    @answer(question, named.title)
+    guesses.record(:ada, neighbor, named)
+    for rival in neighbor.rivals() {
+      guesses.record(neighbor, rival, computer.guess(neighbor, rival, game))
+    }
+  }
+
+  guesses
+}
+
+// The seed's first draw is the deal, and the rest are the computers' luck.
+fn random_script(seed: Int) -> Script {
+  var rng = random.new(seed), whim = random.stream(seed, 1), script = Script {}
+  var game = Game.new(possible_sweethearts()[rng.below(9)])
+  script.print("NOTES ON THE CLOTHESLINE\n\n{commands.help}")
+  for turn in 0..48 {
+    if turn % 4 == 0 {
+      script.add_your_turn(edit game, edit whim)
+    } else {
+      game.play(computer.choose_action(game, edit rng))
+    }
+
+    script.print(narration.latest_turn(game))
+  }
+
+  script.print("\n=== Dusk: who loves whom? ===")
+  script.print(clues(evidence_for(:ada, game)))
+  guesses = script.add_guesses(game, edit whim)
+  script.print(finale(game, guesses))
+  script.print("(To play this deal again: --seed {seed})")
+  script
+}
+
+test "whole games print just what a plain script of them does" with scenarios {
+  set_time_limit(120s)
+  seed = each(0..27)
+  script = random_script(seed)
+  with_program(() => {
+    outcome = run_command("--seed {seed}", input: script.input)
+    expect outcome.exit_code == 0 and outcome.stderr == ""
+    expect outcome.stdout == script.output
+  })
+}
+
+test "a game with no seed gets a new one, which plays it again" with scenarios {
+  with_program(() => {
+    input = twelve_moves + "me\nme\nme\n"
+    output = run_command("", input: input).stdout
+    seed = output.cut_text("--seed ").1?.trim_suffix(")\n") else panic("no seed was printed")
+    expect run_command("--seed {seed}", input: input).stdout == output
+    expect run_command("", input: input).stdout != output
+  })
 }
