@@ -37,6 +37,8 @@ spec fn stopped_at_its_window(note: Note, move: Move) -> Bool {
 }
 
 pub fn Game.new(sweethearts: Sweethearts) -> Game {
+  claim result.sweethearts == sweethearts
+
   Game { courtyard: Courtyard.new(), sweethearts, notes: [], findings: [] }
 }
 
@@ -58,6 +60,9 @@ pub fn Game.play(edit self, action: Action) {
   claim if fails { identical(self, old self) }
   claim if succeeds { @courtyard.moves.size == old @courtyard.moves.size + 1 }
   claim if action is :haul(_) { fails == (old @courtyard).is_over() }
+
+  // Nobody has a change of heart.
+  claim @sweethearts == old @sweethearts
 
   // A haul carries every garment the same distance. Other moves touch only the mover's peg.
   claim if succeeds {

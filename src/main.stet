@@ -9,7 +9,7 @@ import ./evidence { evidence_for }
 import ./finale { finale }
 import ./game { Game }
 import ./narration
-import ./neighbors { Neighbor, possible_sweethearts, you }
+import ./neighbors { Neighbor, Sweethearts, possible_sweethearts, you }
 import ./scoring { Guesses }
 
 // Notes on the Clothesline: get your love notes to the right window, and don't be found out.
@@ -21,6 +21,14 @@ Options is cli.Cli
 
 // You typed quit, or the input ended.
 type Quit {}
+
+// The deal is a single draw from all the possible ones, and is used as it was drawn.
+claim before Game.new(dealt) {
+  Rng.choice<Sweethearts>.calls.size == 1
+    and last Rng.choice<Sweethearts>(_, deals) returned some(drawn)
+    and deals == possible_sweethearts()
+    and drawn == dealt
+}
 
 // Your moves are the ones that you typed. A computer's come from `choose_action`, which uses no
 // secrets.

@@ -22,8 +22,16 @@ pub type Sweethearts { beloved: [Neighbor; 4] }
 
 pub fn Sweethearts.of(self, admirer: Neighbor) -> Neighbor { @beloved[Int(admirer)] }
 
+// The same rules, as the rest of the program sees them.
+pub proof fn sweethearts_all_differ(deal: Sweethearts, one: Neighbor, other: Neighbor) {
+  claim deal.of(one) != one
+  claim one == other or deal.of(one) != deal.of(other)
+}
+
 // Every way that the sweethearts can be dealt.
 pub fn possible_sweethearts() -> List<Sweethearts> {
+  claim every deal: Sweethearts { result.count(listed => listed == deal) == 1 }
+
   [
     Sweethearts { beloved: [:bruno, :ada, :dov, :cleo] },
     Sweethearts { beloved: [:bruno, :cleo, :dov, :ada] },
