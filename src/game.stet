@@ -54,12 +54,32 @@ fn Note.after_haul(self, line: Line, turn: Size) -> Note {
 
 pub fn Note.is_inside(self, garment: Garment) -> Bool { @fate is :hanging and @garment == garment }
 
+// Who the note that's now in the garment is for, or none if it's empty.
+spec fn Game.note_in(self, garment: Garment) -> Neighbor? {
+  has_note = any note in @notes { note.garment == garment and note.fate is :hanging }
+  if has_note { @sweethearts.of(garment.owner) } else { none }
+}
+
+// The moves that the rules allow the mover now.
+pub spec fn Game.allows(self, action: Action) -> Bool {
+  mover = @courtyard.mover()
+  is_peg_free = @courtyard.line.at(window(mover)) is none
+  can_peg = is_peg_free and @courtyard.basket(mover).size > 0
+  not @courtyard.is_over() and match action {
+    :peg_note => can_peg and @notes.count(note => note.garment.owner == mover) < notes_each
+    :peg_decoy => can_peg
+    :haul(_) => true
+    :search => not is_peg_free
+  }
+}
+
 // Takes the mover's turn, or fails with a Refusal.
 pub fn Game.play(edit self, action: Action) {
   // A refused move changes nothing, and any other takes one turn. Hauling is always allowed.
   claim if fails { identical(self, old self) }
   claim if succeeds { @courtyard.moves.size == old @courtyard.moves.size + 1 }
   claim if action is :haul(_) { fails == (old @courtyard).is_over() }
+  claim succeeds == (old self).allows(action)
 
   // Nobody has a change of heart.
   claim @sweethearts == old @sweethearts
@@ -91,6 +111,41 @@ pub fn Game.play(edit self, action: Action) {
       }
     }
   }
+
+  // Pegging up a note writes one, in the mover's garment that now hangs outside their window.
+  // No other move writes any.
+  claim if succeeds {
+    @notes.size == old @notes.size + if action is :peg_note { 1 } else { 0 }
+  }
+
+  claim if succeeds and action is :peg_note {
+    mover = (old @courtyard).mover()
+    note = @notes[old @notes.size]
+    note.fate is :hanging
+      and note.garment.owner == mover
+      and @courtyard.line.at(window(mover)) == note.garment
+  }
+
+  // A note is only lost to a search of its own garment.
+  claim every at, note in old @notes {
+    if note.fate is :hanging and @notes[at].fate is :intercepted(_) {
+      action is :search and (old @courtyard).line.outside((old @courtyard).mover()) == note.garment
+    }
+  }
+
+  // A search takes the garment down, and tells the searcher just what was in it.
+  claim if succeeds and action is :search {
+    mover = (old @courtyard).mover()
+    @courtyard.line.outside(mover) is none
+      and @findings.last() is some(finding)
+      and @findings == old @findings + [finding]
+      and finding.by == mover
+      and finding.turn == old @courtyard.moves.size
+      and (old @courtyard).line.outside(mover) == finding.garment
+      and finding.note_for == (old self).note_in(finding.garment)
+  }
+
+  claim action is :search or @findings == old @findings
 
   if @courtyard.is_over() { fail Refusal.game_over }
   match action {
