@@ -32,6 +32,24 @@ pub type Game {
     }
   }
 
+  // Nobody writes too many notes, and no garment is given two.
+  claim every writer: Neighbor {
+    @notes.count(note => note.garment.owner == writer) <= notes_each
+  }
+  claim every at, note in @notes {
+    every earlier in @notes[..at] { earlier.garment != note.garment }
+  }
+  claim every note in @notes {
+    any move in @courtyard.moves { move.deed == :pegged(note.garment) }
+  }
+
+  // A note that's on its way never falls off the line.
+  claim every note in @notes {
+    if note.fate is :hanging {
+      any spot: Spot { @courtyard.line.at(spot) == note.garment }
+    }
+  }
+
 spec fn stopped_at_its_window(note: Note, move: Move) -> Bool {
   move.deed is :hauled(_) and move.line_after.at(window(note.to)) == note.garment
 }
@@ -81,6 +99,15 @@ pub fn Game.play(edit self, action: Action) {
   claim if action is :haul(_) { fails == (old @courtyard).is_over() }
   claim succeeds == (old self).allows(action)
 
+  // The public record gains a true account of the move.
+  claim if succeeds {
+    @courtyard.moves.last() is some(move)
+      and @courtyard.moves == old @courtyard.moves + [move]
+      and move.by == (old @courtyard).mover()
+      and move.line_before == old @courtyard.line
+      and move.line_after == @courtyard.line
+  }
+
   // Nobody has a change of heart.
   claim @sweethearts == old @sweethearts
 
@@ -109,6 +136,13 @@ pub fn Game.play(edit self, action: Action) {
       if note.fate is :hanging and @courtyard.line.at(window(note.to)) == note.garment {
         @notes[at].fate is :delivered(_)
       }
+    }
+  }
+
+  // Nothing else delivers one.
+  claim every at, note in old @notes {
+    if note.fate is :hanging and @notes[at].fate is :delivered(_) {
+      action is :haul(_) and @courtyard.line.at(window(note.to)) == note.garment
     }
   }
 
