@@ -44,6 +44,7 @@ pub fn moves_leak_nothing(
   require action == lookalike or (is_pegging(action) and is_pegging(lookalike))
   require action is not :search or one.courtyard.mover() != observer
   claim if succeeds { result }
+  claim succeeds == (one.allows(action) and other.allows(lookalike))
 
   one.play(action)
   other.play(lookalike)

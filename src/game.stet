@@ -78,6 +78,17 @@ spec fn Game.note_in(self, garment: Garment) -> Neighbor? {
   if has_note { @sweethearts.of(garment.owner) } else { none }
 }
 
+// What the note would be after a move, worked out from only what everyone saw.
+spec fn Note.after_public_move(self, move: Move, turn: Size) -> Note {
+  fate: Fate = match move.deed {
+    :hauled(_) if move.line_after.outside(@to) == @garment => :delivered(turn)
+    :searched(garment) if garment == @garment => :intercepted(turn)
+    else => :hanging
+  }
+
+  if @fate is :hanging { Note { ..self, fate } } else { self }
+}
+
 // The moves that the rules allow the mover now.
 pub spec fn Game.allows(self, action: Action) -> Bool {
   mover = @courtyard.mover()
@@ -164,6 +175,14 @@ pub fn Game.play(edit self, action: Action) {
   claim every at, note in old @notes {
     if note.fate is :hanging and @notes[at].fate is :intercepted(_) {
       action is :search and (old @courtyard).line.outside((old @courtyard).mover()) == note.garment
+    }
+  }
+
+  // A note's fate follows from the public move, so it tells its writer nobody else's secrets.
+  claim if succeeds {
+    turn = old @courtyard.moves.size
+    every at, note in old @notes {
+      @notes[at] == note.after_public_move(@courtyard.moves[turn], turn)
     }
   }
 
