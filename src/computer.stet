@@ -22,7 +22,11 @@ pub proof fn guesses_use_no_secrets(guesser: Neighbor, rival: Neighbor, one: Gam
 }
 
 // The move that the computer makes for the neighbor whose turn it is.
-pub fn choose_action(game: Game, edit rng: Rng) -> Action { Mind.of_mover(game).choose(edit rng) }
+pub fn choose_action(game: Game, edit rng: Rng) -> Action {
+  claim game.courtyard.is_over() or game.allows(result)
+
+  Mind.of_mover(game).choose(edit rng)
+}
 
 // This is here to be proved. With the same luck, a computer makes the same move in any two games
 // that look the same from its window.
@@ -81,14 +85,36 @@ fn Mind.of_mover(game: Game) -> Mind {
   }
 }
 
+// A neighbor can tell from what they know whether a move is allowed.
+spec fn Mind.can_do(self, action: Action) -> Bool {
+  courtyard = @evidence.courtyard
+  can_peg = courtyard.line.outside(@me) is none and courtyard.basket(@me).size > 0
+  match action {
+    :peg_note => can_peg and @notes.size < notes_each
+    :peg_decoy => can_peg
+    :haul(_) => true
+    :search => courtyard.line.outside(@me) is not none
+  }
+}
+
 fn Mind.choose(self, edit rng: Rng) -> Action {
+  claim @can_do(result)
+
   var options = @options()
-  for edit option in options { option.worth += whim * rng.float() }
+  for edit option in options {
+    invariant every each in options { @can_do(each.action) }
+
+    option.worth += whim * rng.float()
+  }
+
   best = options.max_by(option => option.worth) else panic("hauling is always an option")
   best.action
 }
 
 fn Mind.options(self) -> List<Option> {
+  require @notes.size <= notes_each
+  claim every option in result { @can_do(option.action) }
+
   courtyard = @evidence.courtyard
   var options =
     hauls.map(distance => Option { action: :haul(distance), worth: @worth_of_haul(distance) })
@@ -105,9 +131,9 @@ fn Mind.options(self) -> List<Option> {
 
 fn Mind.pegging_options(self) -> List<Option> {
   notes_left = notes_each - @notes.size
-  spare_garments = @evidence.courtyard.basket(@me).size - notes_left
+  garments_left = @evidence.courtyard.basket(@me).size
   var options = List<Option>()
-  if notes_left > 0 {
+  if notes_left > 0 and garments_left > 0 {
     is_pressed = rounds - @evidence.courtyard.round() <= 3 * notes_left
     options.push(Option {
       action: :peg_note,
@@ -115,7 +141,7 @@ fn Mind.pegging_options(self) -> List<Option> {
     })
   }
 
-  if spare_garments > 0 {
+  if garments_left > notes_left {
     options.push(Option { action: :peg_decoy, worth: worth_of_decoy })
   }
 

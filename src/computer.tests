@@ -68,3 +68,12 @@ test "no move or guess in a whole game depends on a rival's secrets" {
     }
   }
 }
+
+test "a computer with notes left but no garments doesn't try to peg one up" {
+  var game = game_after([])
+  for _ in 0..6 {
+    for action in [Action.peg_decoy, :haul(1), :haul(1), :haul(-1)] { game.play(action) }
+  }
+
+  expect played_out(game, 0).courtyard.is_over()
+}
