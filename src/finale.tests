@@ -1,4 +1,5 @@
-import ./sample_games { game_after }
+import random
+import ./sample_games { game_after, random_finished_game }
 
 test "the finale reveals every note, decoy and guess" {
   game = game_after([
@@ -65,3 +66,50 @@ expect couples(game_after([], deal: 0)).starts_with("Bruno loved you all along!"
 expect verdict([:ada]) == "You win!"
 expect verdict([:dov]) == "Dov wins!"
 expect verdict([:bruno, :cleo, :dov]) == "Bruno, Cleo and Dov share the win!"
+
+test "every letter and decoy of any game is revealed, under its owner's name" (seed: u32) {
+  var rng = random.new(seed)
+  game = random_finished_game(edit rng)
+  sections = finale(game, Guesses.new()).split_text("\n\n").list()
+  for at, owner in Neighbor.all {
+    section = sections[1 + at]
+    expect section.starts_with(subject(owner))
+
+    var written = 0, decoys = List<Text>()
+    for move in game.courtyard.moves {
+      :pegged(garment) = move.deed else continue
+      if garment.owner != owner { continue }
+      if game.notes.first_where(each => each.garment == garment) is some(note) {
+        letter = letters(owner)[written]
+        expect section.contains(
+          "{letter}\"\n      in the {garment.kind.name}, {outcome(note, game)}"
+        )
+        written += 1
+      } else {
+        decoys.push(garment.kind.name)
+      }
+    }
+
+    expect section.count("\n      in the ") == written
+    expect section.contains("Decoys: {decoys.join(", ")}.") == not decoys.is_empty()
+  }
+}
+
+test "the scoreboard has each neighbor's own numbers, with the best first" {
+  game = game_after([:peg_note, :peg_note, :haul(3), :haul(1), :haul(1), :peg_note, :haul(3)])
+  var guesses = Guesses.new()
+  for rival in Neighbor.dov.rivals() { guesses.record(:dov, rival, game.sweethearts.of(rival)) }
+  guesses.record(:bruno, :ada, :bruno)
+  expect scoreboard(game, guesses) == """
+           Delivered  Named  Points
+    Bruno          2      1       8
+    Dov            0      3       6
+    You            1      0       3
+    Cleo           0      0       0
+    """
+}
+
+test "there are couples in just the three deals in which your love is returned" {
+  deal = each(0..9)
+  expect couples(game_after([], deal)).contains("Two couples") == (deal is 0 | 4 | 8)
+}

@@ -21,6 +21,15 @@ pub fn random_action(edit rng: Rng) -> Action {
   }
 }
 
+pub fn random_finished_game(edit rng: Rng) -> Game {
+  var game = game_after([], deal: rng.below(9))
+  while not game.courtyard.is_over() {
+    game.play(random_action(edit rng)) catch _ {}  // A refused move is just not made.
+  }
+
+  game
+}
+
 // Two whole games, as they stand after each turn, which the observer shouldn't be able to tell
 // apart. The public moves are the same, but the rivals' sweethearts and notes are drawn separately.
 pub fn twin_games(observer: Neighbor, seed: Int) -> List<(Game, Game)> {
