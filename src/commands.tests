@@ -20,3 +20,9 @@ test "a neighbor is named in full or by an initial" {
   expect parse_neighbor(each("me", "ada")) == :ada
   expect parse_neighbor(each("", "cl", "zed")) is none
 }
+
+test "each refusal says what's in the way" {
+  expect explain(:peg_taken).contains("already hangs outside your window")
+  expect explain(:basket_empty).contains("no garments left")
+  expect explain(:no_notes_left).contains("no notes left")
+}
