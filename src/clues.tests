@@ -26,3 +26,15 @@ test "the notebook has each rival's own hauls, and only your searches" {
 }
 
 expect clues(evidence_for(you, game_after([]))).ends_with("You haven't searched anything.")
+
+test "the notebook has only the first time that a garment was hauled to a window" {
+  pegging: List<Action> = [:haul(1), :peg_note, :haul(1), :haul(1)]
+  hauling: List<Action> = [:haul(-1), :haul(2), :haul(1), :haul(-2)]
+  expect clues(evidence_for(you, game_after(pegging + hauling + hauling)))
+    .contains("to Cleo:  shirt (2)\n")
+}
+
+test "the notebook says when a search found nothing" {
+  game = game_after([:haul(1), :peg_decoy, :haul(-1), :haul(-2), :search])
+  expect clues(evidence_for(you, game)).ends_with("Bruno's shirt (2) held nothing")
+}

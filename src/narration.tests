@@ -31,6 +31,29 @@ test "the situation says how far each of your notes has to go" {
   expect near.contains("You love Bruno. Delivered: 1. Left to peg: 4 garments, 1 note.")
   expect near.ends_with("The note in your sock has +2 to go (one haul).")
   expect situation(game_after([:peg_note, :haul(-2)])).ends_with("has +5 to go (two hauls).")
+  expect situation(game_after([:peg_note, :haul(-2), :haul(-3)])).ends_with("-4 to go (two hauls).")
+}
+
+test "the situation lists every note on its way, and doesn't count a lost one as delivered" {
+  lost: List<Action> = [:peg_note, :haul(-1), :haul(-2), :search]
+  second: List<Action> = [:peg_note, :haul(-1), :haul(-2), :haul(-1)]
+  third: List<Action> = [:peg_note, :haul(2), :haul(3), :haul(1)]
+  expect situation(game_after(lost + second + third)).ends_with("""
+    You love Bruno. Delivered: 0. Left to peg: 3 garments, 0 notes.
+    The note in your sock has +1 to go (one haul).
+    The note in your apron has -3 to go (one haul).
+    """)
+}
+
+test "the situation names the round" {
+  round = each(1..=12)
+  game = game_after(List.filled(4 * (round - 1), Action.haul(1)))
+  expect situation(game).starts_with("\n=== Round {round} of 12 ===\n")
+}
+
+test "a haul says what stops at your own window too" {
+  expect latest_turn(game_after([:haul(1), :peg_note, :haul(-3)]))
+    == "Cleo hauls -3.\n    Bruno's shirt stops at your window"
 }
 
 test "until you search, you're told nothing of your rivals' secrets" (actions: List<Action>) {

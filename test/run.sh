@@ -26,3 +26,8 @@ done
   whole_game
 } | "$PROGRAM" > out
 expect_finale
+
+# Input that can't be read is an error, unlike input that ends.
+status=0
+"$PROGRAM" < . > out 2> errors || status=$?
+[ "$status" = 1 ] && grep -q '^clothesline: ' errors || { cat errors; exit 1; }
