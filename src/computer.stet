@@ -101,11 +101,7 @@ fn Mind.choose(self, edit rng: Rng) -> Action {
   claim @can_do(result)
 
   var options = @options()
-  for edit option in options {
-    invariant every each in options { @can_do(each.action) }
-
-    option.worth += whim * rng.float()
-  }
+  for edit option in options { option.worth += whim * rng.float() }
 
   best = options.max_by(option => option.worth) else panic("hauling is always an option")
   best.action

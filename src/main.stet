@@ -125,7 +125,6 @@ fn take_computer_turn(edit game: Game, edit rng: Rng) {
   game.play(action) catch _ { panic("a computer only chooses legal moves") }
 }
 
-// The guesser has named someone for this rival: you by typing it, and a computer by deduction.
 fn collect_guesses(game: Game, edit input: io.Reader) -> Guesses {
   claim if succeeds {
     every guesser in Neighbor.all { are_deduced(result, guesser, guesser.rivals(), game) }
@@ -133,8 +132,6 @@ fn collect_guesses(game: Game, edit input: io.Reader) -> Guesses {
 
   var guesses = Guesses.new()
   for done, guesser in Neighbor.all {
-    invariant every one in Neighbor.all[..done] { are_deduced(guesses, one, one.rivals(), game) }
-
     for at, rival in guesser.rivals() {
       invariant every one in Neighbor.all[..done] { are_deduced(guesses, one, one.rivals(), game) }
       invariant are_deduced(guesses, guesser, guesser.rivals()[..at], game)
