@@ -40,21 +40,48 @@ your plans, Cleo is nosy, and Dov covers his tracks.
 
 ## What's proved
 
+The line and the notes:
+
 - A haul of any length carries every garment the same distance, so order and spacing are kept.
   Pegging and searching touch only the peg outside the mover's window.
 - A note is delivered only by a haul that stops it at its writer's sweetheart's window, and such a
-  haul always delivers it.
+  haul always delivers it. Until then it stays on the line, unless its garment is searched.
+- A search takes the garment down, and records for the searcher just what was in it.
+- Until the game is over, a haul is always allowed, a search just when something hangs outside your
+  window, and pegging just when that peg is free and you have a garment, and for a note, a note
+  left. A refused move changes nothing, and your turn only ends with one move that was allowed.
+
+The deal and the score:
+
+- Everyone has a different sweetheart, nobody is their own, and no move changes that. The deal is a
+  single draw from a list that has each of the nine once.
+- A score is 3 for each of your delivered notes and 2 for each rival that you named rightly, and the
+  winners are those whom nobody outscores.
+
+The secrets:
+
 - A computer's guess is the same in any two games with the same public moves, and the same results
-  from its own searches.
+  from its own searches. Those are the guesses that the finale is given.
+- With the same random numbers, a computer's move is the same in any two such games in which its own
+  sweetheart and its own notes are the same too. That's the move that is played, and it's allowed.
+- What you're told at the start of your turn, and after each move, likewise depends only on the
+  public moves and on your own searches, sweetheart and notes. Your notebook is never given anyone
+  else's searches.
 - A note and a decoy leave the same public record, and only a neighbor's own search adds anything
-  secret to their evidence.
-- Everyone has a different sweetheart, and nobody is their own.
-- A refused move changes nothing, and a haul is allowed until the game is over.
+  secret to their evidence. What becomes of their own notes follows from the public moves.
+
+The proofs are about calls that return, so they don't rule out a crash. They take as given where the
+windows are, whose turn it is, when the game is over and what's left in a basket. They stop where a
+typed line is parsed, and say nothing of the wording that's printed.
 
 ## What's only tested
 
-- When pegging and searching are allowed, and what a search finds, against a plain model of the rules.
-- Scores, commands, the picture and the finale, and that what's printed keeps your rivals' secrets.
-- That the computers' moves are legal, sensible, and blind to what's in a rival's garment. Their
-  legality is also checked on every turn.
+- The windows, the turns, the baskets and the reason for each refusal, against a plain model of the
+  rules, in whole random games.
+- That the program prints the narration, the notebook and the finale at the right times and nothing
+  else, and scores the names that you typed. Whole games are compared with a plain script of them.
+- Commands, the picture, and the wording of the narration, the notebook and the finale, including
+  that the finale reveals every letter and decoy, and shows the right scores.
+- That the draw is even, by counting the deals of 450 seeds, and that a seed repeats a game.
+- That the computers play and guess sensibly.
 - That the program doesn't crash.
