@@ -69,6 +69,32 @@ test "no move or guess in a whole game depends on a rival's secrets" {
   }
 }
 
+test "Bruno's secrets don't change Cleo's next move, though the two share a generator" {
+  set_time_limit(120s)
+  var compared = 0
+  for seed in 0..12 {
+    for (one, other) in twin_games(:cleo, seed) {
+      if one.courtyard.mover() != :bruno { continue }
+      (one_seen, one_move) = move_after_next(one, seed)
+      (other_seen, other_move) = move_after_next(other, seed)
+      if look_alike(:cleo, one_seen, other_seen) {
+        expect one_move == other_move
+        compared += 1
+      }
+    }
+  }
+
+  expect compared >= 30
+}
+
+// The game after one computer's turn, and the move that the next computer then chooses.
+fn move_after_next(take game: Game, seed: Int) -> (Game, Action) {
+  var rng = random.new(seed)
+  game.play(choose_action(game, edit rng))
+  action = choose_action(game, edit rng)
+  (game, action)
+}
+
 test "a computer with notes left but no garments doesn't try to peg one up" {
   var game = game_after([])
   for _ in 0..6 {
