@@ -38,6 +38,17 @@ pub fn moves_use_no_secrets(one: Game, other: Game, rng: Rng) -> Bool {
   choose_action(one, edit one_rng) == choose_action(other, edit other_rng)
 }
 
+// This is here to be proved. The computers share a generator, so a move has to leave the same luck
+// for the next one, whatever the game and its secrets.
+pub fn luck_uses_no_secrets(one: Game, other: Game, rng: Rng) -> ProofOnly<Bool> {
+  claim result
+
+  var one_rng = copy rng, other_rng = copy rng
+  _ = choose_action(one, edit one_rng)
+  _ = choose_action(other, edit other_rng)
+  proof_only(identical(one_rng, other_rng))
+}
+
 // Worth is measured in delivered notes.
 data Option { action: Action, worth: F64 }
 
