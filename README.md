@@ -64,6 +64,7 @@ The secrets:
   from its own searches. Those are the guesses that the finale is given.
 - With the same random numbers, a computer's move is the same in any two such games in which its own
   sweetheart and its own notes are the same too. That's the move that is played, and it's allowed.
+  Choosing it leaves the same random numbers for the next computer, whatever the secrets are.
 - What you're told at the start of your turn, and after each move, likewise depends only on the
   public moves and on your own searches, sweetheart and notes. Your notebook is never given anyone
   else's searches.

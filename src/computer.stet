@@ -25,7 +25,9 @@ pub proof fn guesses_use_no_secrets(guesser: Neighbor, rival: Neighbor, one: Gam
 pub fn choose_action(game: Game, edit rng: Rng) -> Action {
   claim game.courtyard.is_over() or game.allows(result)
 
-  Mind.of_mover(game).choose(edit rng)
+  // How many numbers a mind draws depends on its secrets, so it gets a generator of its own.
+  var luck = random.new(rng.next())
+  Mind.of_mover(game).choose(edit luck)
 }
 
 // This is here to be proved. With the same luck, a computer makes the same move in any two games
