@@ -68,6 +68,8 @@ The secrets:
 - What you're told at the start of your turn, and after each move, likewise depends only on the
   public moves and on your own searches, sweetheart and notes. Your notebook is never given anyone
   else's searches.
+- A new game's public record is the same for every deal, and nobody starts with a clue. Each move is
+  then recorded as it was made.
 - A note and a decoy leave the same public record, and only a neighbor's own search adds anything
   secret to their evidence. What becomes of their own notes follows from the public moves.
 

@@ -57,6 +57,10 @@ spec fn stopped_at_its_window(note: Note, move: Move) -> Bool {
 pub fn Game.new(sweethearts: Sweethearts) -> Game {
   claim result.sweethearts == sweethearts
 
+  // Nothing else depends on the deal, so nobody starts with a clue or a note.
+  claim result.courtyard == Courtyard.new()
+  claim result.notes.is_empty() and result.findings.is_empty()
+
   Game { courtyard: Courtyard.new(), sweethearts, notes: [], findings: [] }
 }
 
@@ -117,6 +121,18 @@ pub fn Game.play(edit self, action: Action) {
       and move.by == (old @courtyard).mover()
       and move.line_before == old @courtyard.line
       and move.line_after == @courtyard.line
+  }
+
+  // The deed that it records is what was done.
+  claim if succeeds {
+    move = @courtyard.moves[old @courtyard.moves.size]
+    match move.deed {
+      :pegged(garment) => action is :peg_note | :peg_decoy
+        and garment.owner == move.by
+        and move.line_after.outside(move.by) == garment
+      :hauled(distance) => action == :haul(distance)
+      :searched(garment) => action is :search and move.line_before.outside(move.by) == garment
+    }
   }
 
   // Nobody has a change of heart.
