@@ -1,4 +1,4 @@
-import ./sample_games { game_after, twin_games }
+import ./sample_games { game_after, random_finished_game, twin_games }
 
 // Fails if a computer tries a move that isn't allowed.
 fn played_out(take game: Game, seed: Int) -> Game {
@@ -43,6 +43,20 @@ test "the same visible moves get the same guess, whoever loves whom" {
   hauling: List<Action> = [:haul(1), :haul(1), :haul(-1), :haul(2)]
   game = game_after([each(Action.peg_note, :peg_decoy)] + hauling, deal: each(0..9))
   expect guess(each(Neighbor.bruno, :cleo, :dov), :ada, game) == :bruno
+}
+
+test "a computer's guesses agree with every note that it has read" (seed: u32) {
+  var rng = random.new(seed)
+  game = random_finished_game(edit rng)
+  guesser = Neighbor.all[1 + rng.below(3)]
+  for rival in guesser.rivals() {
+    named = guess(guesser, rival, game)
+    for finding in game.findings {
+      if finding.by == guesser and finding.note_for is some(to) {
+        expect (named == to) == (rival == finding.garment.owner)
+      }
+    }
+  }
 }
 
 test "a computer's move doesn't depend on what a rival's garment holds" (seed: u32) {
