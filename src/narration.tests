@@ -1,5 +1,6 @@
+import random
 import ./game { Action }
-import ./sample_games { game_after, twin_games }
+import ./sample_games { game_after, random_action, twin_games }
 
 test "a haul lists what stops at the windows, and tells you of your own delivery" {
   expect latest_turn(game_after([:peg_note, :peg_note, :haul(3)])) == """
@@ -85,4 +86,51 @@ test "you aren't told what a rival's search finds, even after one of your own" {
     :search,
   ]
   expect latest_turn(game_after(yours + cleos)) == "Cleo takes down Bruno's shirt and looks inside."
+}
+
+test "you're told your own sweetheart in every deal" {
+  deal = each(0..9)
+  sweetheart = ["Bruno", "Cleo", "Dov"][deal / 3]
+  expect situation(game_after([], deal)).contains("\nYou love {sweetheart}. ")
+}
+
+test "pegging names the garment" {
+  round: List<Action> = [:peg_note, :peg_decoy, :haul(2), :haul(-1)]
+  expect latest_turn(game_after([:peg_note])) == "You peg up a shirt."
+  expect latest_turn(game_after(round + [:peg_note, :peg_note])) == "Bruno pegs up a sock."
+  expect latest_turn(game_after(round + round + [:peg_decoy])) == "You peg up an apron."
+}
+
+// The notes that were on their way before a move, and aren't after it.
+fn notes_ended(before: Game, after: Game) -> List<Note> {
+  before.notes.filter(note => not after.notes.has(note))
+}
+
+fn secrets_due(action: Action, mover: Neighbor, ended: [Note]) -> List<Text> {
+  if action is :search and mover == you {
+    note = ended.first() else return ["It's empty."]
+    if note.garment.owner == you {
+      return ["You find your own note, which now will never arrive."]
+    }
+
+    return ["A note! {note.garment.owner.title} is in love with {note.to.title}."]
+  }
+
+  ended.filter(note => note.garment.owner == you).map(note => if action is :search {
+    "Your note was in it! It has been read, and will never arrive."
+  } else {
+    "Unseen, your note slips in at {note.to.title}'s window. Delivered!"
+  })
+}
+
+test "in any game, you're told what each search of yours finds and how each note ends" (seed: u32) {
+  var rng = random.new(seed), game = game_after([], deal: rng.below(9))
+  while not game.courtyard.is_over() {
+    before = copy game
+    action = random_action(edit rng)
+    game.play(action) catch _ { continue }
+    told = latest_turn(game)
+    expect told.split_text("\n  * ").list()[1..].join("\n")
+      == secrets_due(action, before.courtyard.mover(), notes_ended(before, game)).join("\n")
+  }
 }

@@ -1,3 +1,4 @@
+import ./clothesline { Garment, Kind }
 import ./sample_games { game_after }
 
 test "garments are drawn beside their pegs" {
@@ -12,4 +13,16 @@ test "garments are drawn beside their pegs" {
        '----+----<----+----<----+----<----+----<----+----<----+----'
                    [ Dov ]                       [ Cleo ]
     """
+}
+
+test "a full line is drawn in order around the loop" {
+  var line = Line.new()
+  for spot, kind in Kind.all {
+    line.set(spot, Garment { owner: :ada, kind })
+    line.set(6 + spot, Garment { owner: :cleo, kind })
+  }
+
+  rows = draw(line)
+  expect rows.lines()[2] == "     my:shirt  my:sock   my:apron  my:scarf  my:vest  my:mitten"
+  expect rows.lines()[4] == "     C:mitten   C:vest   C:scarf   C:apron    C:sock   C:shirt"
 }
