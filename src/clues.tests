@@ -1,6 +1,8 @@
+import random
+import ./clothesline { Garment, Kind }
 import ./evidence { evidence_for }
 import ./game { Action }
-import ./sample_games { game_after }
+import ./sample_games { game_after, random_finished_game }
 
 test "the notebook has each rival's own hauls, and only your searches" {
   first: List<Action> = [:haul(1), :peg_note, :peg_decoy, :haul(-1)]
@@ -37,4 +39,43 @@ test "the notebook has only the first time that a garment was hauled to a window
 test "the notebook says when a search found nothing" {
   game = game_after([:haul(1), :peg_decoy, :haul(-1), :haul(-2), :search])
   expect clues(evidence_for(you, game)).ends_with("Bruno's shirt (2) held nothing")
+}
+
+test "the notebook of any game lists all of your searches, in order" (seed: u32) {
+  var rng = random.new(seed)
+  game = random_finished_game(edit rng)
+  listed = clues(evidence_for(you, game)).cut_text("Your searches:").1 else ""
+  var expected = ""
+  for turn, move in game.courtyard.moves {
+    if move.by == you and move.deed is :searched(garment) {
+      note = game.notes.first_where(each => each.fate == :intercepted(turn))
+      contents = if note is some(found) { "a note for {found.to.title}" } else { "nothing" }
+      expected.add("\n  {garment_name(garment)} ({turn / 4 + 1}) held {contents}")
+    }
+  }
+
+  expect listed == expected
+}
+
+test "the notebook of any game lists just the garments that their owners hauled" (seed: u32) {
+  var rng = random.new(seed)
+  game = random_finished_game(edit rng)
+  notebook = clues(evidence_for(you, game))
+  for block, owner in you.rivals() {
+    for row, host in owner.rivals() {
+      line = notebook.lines()[2 + 4 * block + row]
+      for kind in Kind.all {
+        garment = Garment { owner, kind }
+        first = game.courtyard.moves.find_where(move => {
+          move.by == owner and move.deed is :hauled(_) and move.line_after.outside(host) == garment
+        })
+
+        if first is some(turn) {
+          expect line.contains("{kind.name} ({turn / 4 + 1})")
+        } else {
+          expect not line.contains(kind.name)
+        }
+      }
+    }
+  }
 }

@@ -1,4 +1,6 @@
 import random
+import ./clothesline { Garment }
+import ./game { Action }
 import ./sample_games { game_after, random_finished_game }
 
 test "the finale reveals every note, decoy and guess" {
@@ -93,6 +95,19 @@ test "every letter and decoy of any game is revealed, under its owner's name" (s
     expect section.count("\n      in the ") == written
     expect section.contains("Decoys: {decoys.join(", ")}.") == not decoys.is_empty()
   }
+}
+
+test "a letter's fate names the round and the neighbor, on any turn" {
+  game = game_after(List.filled(48, Action.haul(1)))
+  (round, seat) = (each(1..=12), each(0..4))
+  turn = 4 * (round - 1) + seat
+  garment = Garment { owner: :ada, kind: :shirt }
+  hauler = ["your", "Bruno's", "Cleo's", "Dov's"][seat]
+  searcher = ["you", "Bruno", "Cleo", "Dov"][seat]
+  expect outcome(Note { garment, to: :bruno, fate: :delivered(turn) }, game)
+    == "delivered in round {round} by {hauler} haul"
+  expect outcome(Note { garment, to: :bruno, fate: :intercepted(turn) }, game)
+    == "taken down in round {round} by {searcher}"
 }
 
 test "the scoreboard has each neighbor's own numbers, with the best first" {
