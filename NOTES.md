@@ -2,11 +2,16 @@
 
 ## Open questions about the spec
 - **May a computer use its own sweetheart when it guesses?** The spec says "public moves and their
-  own searches alone", so it doesn't. It can therefore name a window that it could have ruled out.
+  own searches alone", so it doesn't. About one guess in eight therefore names the guesser's own
+  sweetheart, which can't be right.
 - **Does "a different window" mean different from your own, or from everyone else's?** Both hold.
 - **Is a delivery announced?** Only to the note's writer, or the first one would give the secret away.
 - **What does a search do to a note?** The garment comes down, and the note is read and never arrives.
 - **When are sweethearts named?** Once, after the last round, since the spec doesn't list it as a move.
+- **Should `look`, `clues` and `help` work while you name sweethearts?** Only a name or `quit` does.
+  So `c`, which is short for `clues` on your turn, names Cleo there, and can't be taken back.
+- **Should a computer always deliver a note on its last turn, if it can?** It weighs hauls and
+  searches as on any other turn, and passes up about one such delivery in ten.
 
 ## Rules that must always hold
 1. Garments keep their order and spacing around the loop, however far it is hauled.

@@ -86,5 +86,6 @@ typed line is parsed, and say nothing of the wording that's printed.
 - Commands, the picture, and the wording of the narration, the notebook and the finale, including
   that the finale reveals every letter and decoy, and shows the right scores.
 - That the draw is even, by counting the deals of 450 seeds, and that a seed repeats a game.
-- That the computers play and guess sensibly.
+- That the computers' random numbers come from the seed alone.
+- That the computers play and guess sensibly, and never guess against a note that they've read.
 - That the program doesn't crash.
