@@ -83,19 +83,28 @@ fn discovery(finding: Finding) -> Text {
 pub fn situation(game: Game) -> Text {
   courtyard = game.courtyard
   notes = game.notes_from(you)
-  delivered = notes.count(note => note.fate is :delivered(_))
   garments_left = courtyard.basket(you).size.with_noun("garment", "garments")
   notes_left = (notes_each - notes.size).with_noun("note", "notes")
   var lines: List<Text> = [
     "\n=== Round {courtyard.round()} of {rounds} ===",
     picture.draw(courtyard.line),
-    "You love {game.sweethearts.of(you).title}. Delivered: {delivered}. Left to peg: {garments_left}, {notes_left}.",
+    "{your_courtship(game)} Left to peg: {garments_left}, {notes_left}.",
   ]
   for note in notes {
     if note.fate is :hanging { lines.push(whereabouts(note, courtyard.line)) }
   }
 
   lines.join("\n")
+}
+
+// The same after the last round, when nothing more can be pegged up or hauled.
+pub fn situation_at_dusk(game: Game) -> Text {
+  "\n=== Dusk ===\n{picture.draw(game.courtyard.line)}\n{your_courtship(game)}"
+}
+
+fn your_courtship(game: Game) -> Text {
+  delivered = game.notes_from(you).count(note => note.fate is :delivered(_))
+  "You love {game.sweethearts.of(you).title}. Delivered: {delivered}."
 }
 
 fn whereabouts(note: Note, line: Line) -> Text {
@@ -109,5 +118,6 @@ fn whereabouts(note: Note, line: Line) -> Text {
 pub proof fn narration_keeps_secrets(one: Game, other: Game) {
   require look_alike(you, one, other)
   claim situation(one) == situation(other)
+  claim situation_at_dusk(one) == situation_at_dusk(other)
   claim one.courtyard.moves.is_empty() or latest_turn(one) == latest_turn(other)
 }

@@ -52,6 +52,24 @@ test "the situation names the round" {
   expect situation(game).starts_with("\n=== Round {round} of 12 ===\n")
 }
 
+test "dusk shows what the last move did, and no distance for a note that still hangs" {
+  eleventh: List<Action> = [:peg_note, :haul(1), :haul(1), :haul(-1)]
+  twelfth: List<Action> = [:peg_note, :haul(1), :haul(-1), :haul(2)]
+  game = game_after(List.filled(40, Action.haul(1)) + eleventh + twelfth)
+  expect situation_at_dusk(game) == """
+
+    === Dusk ===
+                   [ YOU ]                      [ Bruno ]
+       .----+---->----+---->----+---->----+---->----+---->----+----.
+                                       my:sock   my:shirt
+      (O)                                                         (O)
+
+       '----+----<----+----<----+----<----+----<----+----<----+----'
+                   [ Dov ]                       [ Cleo ]
+    You love Bruno. Delivered: 1.
+    """
+}
+
 test "a haul says what stops at your own window too" {
   expect latest_turn(game_after([:haul(1), :peg_note, :haul(-3)]))
     == "Cleo hauls -3.\n    Bruno's shirt stops at your window"
