@@ -42,6 +42,13 @@ test "mistakes and free commands cost neither a turn nor a guess" with scenarios
   })
 }
 
+test "c at dusk doesn't spend a guess on Cleo" with scenarios {
+  with_program(() => {
+    moves = "1\n".repeat(12)
+    expect ending(moves + "c\nme\nBruno\nCleo\n") == ending(moves + "me\nBruno\nCleo\n")
+  })
+}
+
 test "leaving early reveals nothing" with scenarios {
   with_program(() => {
     inputs: List<Text> = [
