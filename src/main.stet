@@ -160,6 +160,13 @@ fn ask_for_command(edit input: io.Reader) -> commands.Command {
 }
 
 fn ask_for_guess(rival: Neighbor, edit input: io.Reader) -> Neighbor {
+  // Your guess is the name that you typed last, and never a word that's free on your turn.
+  claim if succeeds {
+    last ask returned line
+      and commands.parse_neighbor(line) == result
+      and not is_free_on_a_turn(line)
+  }
+
   choices = rival.rivals().map(other => if other == you { "me" } else { other.title }).join(", ")
   loop {
     line = ask("Who does {rival.title} love? ({choices})", edit input)
@@ -167,6 +174,11 @@ fn ask_for_guess(rival: Neighbor, edit input: io.Reader) -> Neighbor {
     if commands.parse_neighbor(line) is some(named) and named != rival { return named }
     Console.print("Type one of those three.")
   }
+}
+
+spec fn is_free_on_a_turn(line: Str) -> Bool {
+  command = commands.parse_command(line) catch _ { return false }
+  command is not :act(_)
 }
 
 fn ask(question: Str, edit input: io.Reader) -> Text {

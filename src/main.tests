@@ -126,6 +126,33 @@ fn Script.add_your_turn(edit self, edit game: Game, edit whim: Rng) {
   }
 }
 
+// The word in any letter case, with any spaces around it.
+fn typed_loosely(word: Str, edit whim: Rng) -> Text {
+  spaces = ["", " ", "\t  "]
+  var line: Text = spaces[whim.below(3)]
+  for letter in word.chars {
+    line.push_char(if whim.chance(0.5) { letter.upper_ascii() } else { letter })
+  }
+
+  line + spaces[whim.below(3)]
+}
+
+// Lines that don't answer whom the rival loves, and what each prints.
+fn non_answers(rival: Neighbor, game: Game) -> List<(Text, Text)> {
+  notebook = clues(evidence_for(:ada, game))
+  hint = if rival == :cleo { "" } else { "\nTo name Cleo, type her name in full." }
+  mistakes: List<Text> = [rival.name, "", "s", "haul 1", "c c"]
+  asides: List<(Text, Text)> = [
+    ("clues", notebook),
+    ("c", notebook + hint),
+    ("look", narration.situation_at_dusk(game)),
+    ("l", narration.situation_at_dusk(game)),
+    ("help", commands.help),
+    ("?", commands.help),
+  ]
+  asides + mistakes.map(line => (line, "Type one of those three."))
+}
+
 fn Script.add_guesses(edit self, game: Game, edit whim: Rng) -> Guesses {
   questions: List<(Neighbor, Text)> = [
     (:bruno, "Who does Bruno love? (me, Cleo, Dov)"),
@@ -134,8 +161,15 @@ fn Script.add_guesses(edit self, game: Game, edit whim: Rng) -> Guesses {
   ]
   var guesses = Guesses.new()
   for (neighbor, question) in questions {
+    var delays = non_answers(neighbor, game)
+    whim.shuffle(edit delays)
+    for (word, reply) in delays.first_items(whim.below(delays.size + 1)) {
+      @answer(question, typed_loosely(word, edit whim))
+      @print(reply)
+    }
+
     named = neighbor.rivals()[whim.below(3)]
-    @answer(question, named.title)
+    @answer(question, typed_loosely(named.name, edit whim))
     guesses.record(:ada, neighbor, named)
     for rival in neighbor.rivals() {
       guesses.record(neighbor, rival, computer.guess(neighbor, rival, game))
