@@ -21,7 +21,10 @@ pub const help: Text = """
   These don't take a turn: look, clues, help, quit.
   """
 
-pub type Command = act(Action) | look | clues | help | quit
+// What you can ask for at any prompt, without spending a turn or a guess.
+pub type Aside = look | clues | help | quit
+
+pub type Command = act(Action) | aside(Aside)
 
 pub table Mistake | advice: Str {
   unknown_word    | "Type note, decoy, haul N or search, or help for the rules."
@@ -36,8 +39,19 @@ pub table explain(refusal: Refusal) -> Str {
   :nothing_to_search => "Nothing hangs outside your window."
 }
 
+pub fn parse_aside(line: Str) -> Aside? {
+  match line.trim().lower_ascii() {
+    "look" | "l" => :look
+    "clues" | "c" => :clues
+    "help" | "?" => :help
+    "quit" => :quit
+    else => none
+  }
+}
+
 // Fails with a Mistake.
 pub fn parse_command(line: Str) -> Command {
+  if parse_aside(line) is some(aside) { return :aside(aside) }
   lowered = line.lower_ascii()
   match lowered.words().list() {
     ["note" | "n"] | ["peg", "note"] => :act(:peg_note)
@@ -46,10 +60,6 @@ pub fn parse_command(line: Str) -> Command {
     ["haul" | "h", distance] => :act(:haul(parse_haul(distance)))
     ["haul" | "h", ..] => fail Mistake.bad_distance
     [distance] if distance.to_int() is not none => :act(:haul(parse_haul(distance)))
-    ["look" | "l"] => :look
-    ["clues" | "c"] => :clues
-    ["help" | "?"] => :help
-    ["quit"] => :quit
     else => fail Mistake.unknown_word
   }
 }
@@ -59,10 +69,11 @@ fn parse_haul(word: Str) -> Haul {
   Haul.of(distance) else fail Mistake.bad_distance
 }
 
-pub fn is_quit(line: Str) -> Bool { line.trim().equals_no_case_ascii("quit") }
+pub fn is_cleos_initial(line: Str) -> Bool { line.trim().equals_no_case_ascii("c") }
 
-// Reads a name, its initial, or "me".
+// Reads a name, "me", or an initial that isn't short for an aside.
 pub fn parse_neighbor(line: Str) -> Neighbor? {
+  if parse_aside(line) is not none { return none }
   word = line.trim().lower_ascii()
   if word == "me" { return you }
   Neighbor.all.first_where(each => word == each.name or word == each.name.first_bytes(1))

@@ -15,10 +15,12 @@ test "anything else is unknown" {
   expect parse_command(each("", "peg", "note bruno", "é")) fails :unknown_word
 }
 
-test "a neighbor is named in full or by an initial" {
-  expect parse_neighbor(each("Cleo", " c ")) == :cleo
-  expect parse_neighbor(each("me", "ada")) == :ada
-  expect parse_neighbor(each("", "cl", "zed")) is none
+test "a neighbor is named in full, or by any initial but c" {
+  expect parse_neighbor(each("Cleo", " CLEO ")) == :cleo
+  expect parse_neighbor(each("me", "ada", "a")) == :ada
+  expect parse_neighbor(each("bruno", " b ")) == :bruno
+  expect parse_neighbor(each("dov", "D")) == :dov
+  expect parse_neighbor(each("", "cl", "zed", " c ", "C")) is none
 }
 
 test "each refusal says what's in the way" {

@@ -112,11 +112,18 @@ fn take_your_turn(edit game: Game, edit input: io.Reader) {
 
         return
       }
-      :look => Console.print(narration.situation(game))
-      :clues => Console.print(clues(evidence_for(you, game)))
-      :help => Console.print(commands.help)
-      :quit => fail Quit {}
+      :aside(aside) => handle_aside(aside, game)
     }
+  }
+}
+
+fn handle_aside(aside: commands.Aside, game: Game) {
+  match aside {
+    :look if game.courtyard.is_over() => Console.print(narration.situation_at_dusk(game))
+    :look => Console.print(narration.situation(game))
+    :clues => Console.print(clues(evidence_for(you, game)))
+    :help => Console.print(commands.help)
+    :quit => fail Quit {}
   }
 }
 
@@ -137,7 +144,7 @@ fn collect_guesses(game: Game, edit input: io.Reader) -> Guesses {
       invariant are_deduced(guesses, guesser, guesser.rivals()[..at], game)
 
       named = if guesser == you {
-        ask_for_guess(rival, edit input)
+        ask_for_guess(rival, game, edit input)
       } else {
         computer.guess(guesser, rival, game)
       }
@@ -159,7 +166,7 @@ fn ask_for_command(edit input: io.Reader) -> commands.Command {
   }
 }
 
-fn ask_for_guess(rival: Neighbor, edit input: io.Reader) -> Neighbor {
+fn ask_for_guess(rival: Neighbor, game: Game, edit input: io.Reader) -> Neighbor {
   // Your guess is the name that you typed last, and never a word that's free on your turn.
   claim if succeeds {
     last ask returned line
@@ -170,9 +177,16 @@ fn ask_for_guess(rival: Neighbor, edit input: io.Reader) -> Neighbor {
   choices = rival.rivals().map(other => if other == you { "me" } else { other.title }).join(", ")
   loop {
     line = ask("Who does {rival.title} love? ({choices})", edit input)
-    if commands.is_quit(line) { fail Quit {} }
     if commands.parse_neighbor(line) is some(named) and named != rival { return named }
-    Console.print("Type one of those three.")
+    aside = commands.parse_aside(line) else {
+      Console.print("Type one of those three.")
+      continue
+    }
+
+    handle_aside(aside, game)
+    if commands.is_cleos_initial(line) and rival != :cleo {
+      Console.print("To name Cleo, type her name in full.")
+    }
   }
 }
 
