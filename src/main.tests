@@ -7,14 +7,14 @@ fn with_program(scene: fn()) { scenarios.run(main, autostart: false, scene) }
 
 const twelve_moves: Text = "note\n" + "haul 1\n".repeat(11)
 
-fn transcript(input: Str) -> Text {
-  outcome = run_command("--seed 7", input: input)
+fn transcript(input: Str, seed: Int = 7) -> Text {
+  outcome = run_command("--seed {seed}", input: input)
   expect outcome.exit_code == 0 and outcome.stderr == ""
   outcome.stdout
 }
 
-fn ending(input: Str) -> Text {
-  output = transcript(input)
+fn ending(input: Str, seed: Int = 7) -> Text {
+  output = transcript(input, seed)
   output.cut_text("The washing comes in").1 else panic("the game didn't reach its finale")
 }
 
@@ -46,6 +46,110 @@ test "c at dusk doesn't spend a guess on Cleo" with scenarios {
   with_program(() => {
     moves = "1\n".repeat(12)
     expect ending(moves + "c\nme\nBruno\nCleo\n") == ending(moves + "me\nBruno\nCleo\n")
+  })
+}
+
+const about_bruno = "Who does Bruno love? (me, Cleo, Dov)"
+const about_cleo = "Who does Cleo love? (me, Bruno, Dov)"
+const about_dov = "Who does Dov love? (me, Bruno, Cleo)"
+const cleo_hint = "To name Cleo, type her name in full."
+
+// All that's printed after the first question at dusk, as far as any finale.
+fn after_first_question(input: Str, seed: Int = 7) -> Text {
+  output = transcript(input, seed)
+  rest = output.cut_text("{about_bruno}\n").1 else panic("the game didn't reach dusk")
+  rest.cut_text("\n\n=== The washing comes in").0
+}
+
+test "clues and c open the notebook at dusk, and c says how to name Cleo" with scenarios {
+  notebook = """
+    Where they have hauled their own laundry (and in which round):
+      Bruno
+        to you:   apron (8), mitten (10), vest (12)
+        to Cleo:  nothing
+        to Dov:   scarf (10)
+      Cleo
+        to you:   sock (7)
+        to Bruno: nothing
+        to Dov:   scarf (7)
+      Dov
+        to you:   apron (6), scarf (11), shirt (12)
+        to Bruno: shirt (5), apron (7)
+        to Cleo:  sock (9), scarf (10)
+    You haven't searched anything.
+    """
+  with_program(() => {
+    moves = "1\n".repeat(12)
+    expect after_first_question(moves + "c\nme\nBruno\nCleo\n")
+      == "{notebook}\n{cleo_hint}\n{about_bruno}\n{about_cleo}\n{about_dov}"
+
+    hesitant = moves + "clues\na\n C \nhelp\nb\nc\nCLEO\n"
+    expect ending(hesitant) == ending(moves + "me\nBruno\nCleo\n")
+    expect after_first_question(hesitant) == """
+      {notebook}
+      {about_bruno}
+      {about_cleo}
+      {notebook}
+      {about_cleo}
+      {commands.help}
+      {about_cleo}
+      {about_dov}
+      {notebook}
+      {cleo_hint}
+      {about_dov}
+      """
+  })
+}
+
+test "look at dusk shows the line, and your earlier answers stand" with scenarios {
+  view = """
+
+    === Dusk ===
+                   [ YOU ]                      [ Bruno ]
+       .----+---->----+---->----+---->----+---->----+---->----+----.
+          C:sock   C:scarf   D:apron    D:sock   D:shirt   my:shirt
+      (O)                                                         (O)
+         C:apron              B:sock   B:apron   B:scarf
+       '----+----<----+----<----+----<----+----<----+----<----+----'
+                   [ Dov ]                       [ Cleo ]
+    You love Dov. Delivered: 0.
+    """
+  with_program(() => {
+    moves = "1\n".repeat(11) + "note\n"
+    hesitant = moves + "look\nd\nme\nL\nb\n"
+    expect ending(hesitant, seed: 3) == ending(moves + "Dov\nAda\nBruno\n", seed: 3)
+    expect after_first_question(hesitant, seed: 3)
+      == "{view}\n{about_bruno}\n{about_cleo}\n{about_dov}\n{view}\n{about_dov}"
+  })
+}
+
+test "a move is no answer at dusk, and you can still quit" with scenarios {
+  view = """
+
+    === Dusk ===
+                   [ YOU ]                      [ Bruno ]
+       .----+---->----+---->----+---->----+---->----+---->----+----.
+          C:sock   B:scarf   C:shirt    D:sock   B:apron    B:vest
+      (O)                                                         (O)
+         B:shirt   D:scarf   D:apron             C:apron    B:sock
+       '----+----<----+----<----+----<----+----<----+----<----+----'
+                   [ Dov ]                       [ Cleo ]
+    You love Bruno. Delivered: 1.
+    """
+  with_program(() => {
+    moves = "note\n" + "3\n".repeat(3) + "-1\n".repeat(8)
+    answers = "search\nhaul 1\nn\nclues please\n\nb\nl\nme\n?\nquit\n"
+    refusals = "Type one of those three.\n{about_bruno}\n".repeat(6)
+    expect after_first_question(moves + answers, seed: 5) == refusals + """
+      {view}
+      {about_bruno}
+      {about_cleo}
+      {commands.help}
+      {about_cleo}
+      You close your shutters, and everyone keeps their secrets.
+      (To play this deal again: --seed 5)
+
+      """
   })
 }
 
@@ -140,7 +244,7 @@ fn typed_loosely(word: Str, edit whim: Rng) -> Text {
 // Lines that don't answer whom the rival loves, and what each prints.
 fn non_answers(rival: Neighbor, game: Game) -> List<(Text, Text)> {
   notebook = clues(evidence_for(:ada, game))
-  hint = if rival == :cleo { "" } else { "\nTo name Cleo, type her name in full." }
+  hint = if rival == :cleo { "" } else { "\n{cleo_hint}" }
   mistakes: List<Text> = [rival.name, "", "s", "haul 1", "c c"]
   asides: List<(Text, Text)> = [
     ("clues", notebook),
@@ -155,9 +259,9 @@ fn non_answers(rival: Neighbor, game: Game) -> List<(Text, Text)> {
 
 fn Script.add_guesses(edit self, game: Game, edit whim: Rng) -> Guesses {
   questions: List<(Neighbor, Text)> = [
-    (:bruno, "Who does Bruno love? (me, Cleo, Dov)"),
-    (:cleo, "Who does Cleo love? (me, Bruno, Dov)"),
-    (:dov, "Who does Dov love? (me, Bruno, Cleo)"),
+    (:bruno, about_bruno),
+    (:cleo, about_cleo),
+    (:dov, about_dov),
   ]
   var guesses = Guesses.new()
   for (neighbor, question) in questions {

@@ -2,9 +2,12 @@
 # Plays the built program, $PROGRAM, to its finale. It runs in an empty folder.
 set -eu
 
-whole_game() {
+moves() {
   for round in 1 2 3 4 5 6 7 8 9 10 11 12; do echo 'haul -2'; done
-  printf 'me\r\nbruno\ncleo'
+}
+
+answers() {
+  printf 'c\r\nme\r\nlook\nbruno\ncleo'
 }
 
 expect_finale() {
@@ -12,19 +15,20 @@ expect_finale() {
 }
 
 for seed in $(seq 1 30) -1 9223372036854775807 -9223372036854775808; do
-  whole_game | "$PROGRAM" --seed="$seed" > out
+  { moves; answers; } | "$PROGRAM" --seed="$seed" > out
   expect_finale
 
   # Every line is plain text that fits an 80-column terminal.
   if LC_ALL=C grep -E '.{81}|[^ -~]' out; then exit 1; fi
 done
 
-# A 20 MB line and bytes that aren't text are only mistakes.
-{
+# A 20 MB line and bytes that aren't text are only mistakes, on a turn or at dusk.
+nonsense() {
   head -c 20000000 /dev/zero | tr '\0' x
   printf '\n\377\376\033[2J\n'
-  whole_game
-} | "$PROGRAM" > out
+}
+
+{ nonsense; moves; nonsense; answers; } | "$PROGRAM" > out
 expect_finale
 
 # Input that can't be read is an error, unlike input that ends.
