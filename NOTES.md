@@ -1,8 +1,7 @@
 # Notes
 
 ## Open questions about the spec
-- **Should `look`, `clues` and `help` work while you name sweethearts?** Only a name or `quit` does.
-  So `c`, which is short for `clues` on your turn, names Cleo there, and can't be taken back.
+None.
 
 ## Rules that must always hold
 1. Garments keep their order and spacing around the loop, however far it is hauled.
@@ -12,6 +11,10 @@
 5. Nobody can tell my note from a decoy without searching it.
 6. I score for my delivered notes and the rivals' sweethearts that I name, and for nothing else.
 7. A mistyped or impossible move never costs me my turn.
+8. A word that shows me the notebook, the line or the rules on my turn does so at dusk too, and never
+   spends or changes a guess.
+9. Nothing that I'm shown before the finale depends on a rival's secrets, beyond what my own searches
+   found, or tells me whether an answer was right. (Rivals' moves are public, whatever their motives.)
 
 ## Other rules
 - You are Ada, and move first. Turns then go clockwise: Bruno, Cleo, Dov.
@@ -28,6 +31,12 @@
 - A computer's moves, unlike its guesses, also use its own sweetheart and its own notes.
 - A computer weighs its last turn like any other, and may pass up a delivery.
 - Sweethearts are named once, after the last round.
+- At dusk, `c` follows the notebook with `To name Cleo, type her name in full.`, unless the question
+  is whom Cleo loves. `clues` never does.
+- At dusk, `look` shows the line as the last move left it, whom you love and how many of your notes
+  were delivered. It gives no round, nothing left to peg, and no distance for a hanging note.
+- At dusk, anything but a free word or one of the three choices gets `Type one of those three.`
+- Letter case, and spaces around what you type, don't matter.
 - A wrong name costs nothing, and you may give the same name for several rivals.
 - A tie for the most points is a shared win.
 - A typed line has no limit on its length.

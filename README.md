@@ -29,11 +29,15 @@ You have six garments, three notes and twelve turns. Type one move on each line:
 | `haul +2`, `haul -1`, or just the number | move the whole line up to three pegs, with or against the arrows |
 | `search` or `s` | take down what hangs outside your window, and read and keep any note in it |
 
-`look`, `clues`, `help` and `quit` don't take a turn.
+`look` or `l`, `clues` or `c`, `help` or `?`, and `quit` don't take a turn.
 
 A note is secretly delivered when anyone's haul stops it at the right window. After the last round,
 everyone names each rival's sweetheart, and the finale reveals every letter and decoy. A delivered
 note scores 3, and a right name scores 2.
+
+At dusk, answer each question with a name, `me`, `a`, `b` or `d`. `look`, `clues` and `help` work
+there too, and then the same question is asked again. `c` always opens your notebook, so type Cleo's
+name in full.
 
 The computers watch whose laundry each haul helps, and bluff in their turn. Bruno likes to spoil
 your plans, Cleo is nosy, and Dov covers his tracks.
@@ -57,6 +61,7 @@ The deal and the score:
   single draw from a list that has each of the nine once.
 - A score is 3 for each of your delivered notes and 2 for each rival that you named rightly, and the
   winners are those whom nobody outscores.
+- A word that's free on your turn, such as `c`, is never taken as your answer to a question at dusk.
 
 The secrets:
 
@@ -65,17 +70,17 @@ The secrets:
 - With the same random numbers, a computer's move is the same in any two such games in which its own
   sweetheart and its own notes are the same too. That's the move that is played, and it's allowed.
   Choosing it leaves the same random numbers for the next computer, whatever the secrets are.
-- What you're told at the start of your turn, and after each move, likewise depends only on the
-  public moves and on your own searches, sweetheart and notes. Your notebook is never given anyone
-  else's searches.
+- What you're told at the start of your turn, after each move, and by `look` at dusk likewise depends
+  only on the public moves and on your own searches, sweetheart and notes. Your notebook is never
+  given anyone else's searches.
 - A new game's public record is the same for every deal, and nobody starts with a clue. Each move is
   then recorded as it was made.
 - A note and a decoy leave the same public record, and only a neighbor's own search adds anything
   secret to their evidence. What becomes of their own notes follows from the public moves.
 
 The proofs are about calls that return, so they don't rule out a crash. They take as given where the
-windows are, whose turn it is, when the game is over and what's left in a basket. They stop where a
-typed line is parsed, and say nothing of the wording that's printed.
+windows are, whose turn it is, when the game is over and what's left in a basket. They don't say
+which typed word means what, or anything of the wording that's printed.
 
 ## What's only tested
 
@@ -83,6 +88,8 @@ typed line is parsed, and say nothing of the wording that's printed.
   rules, in whole random games.
 - That the program prints the narration, the notebook and the finale at the right times and nothing
   else, and scores the names that you typed. Whole games are compared with a plain script of them.
+- That each free word at dusk shows the right thing and leaves your earlier answers alone, and that
+  nothing there tells you whether an answer was right.
 - Commands, the picture, and the wording of the narration, the notebook and the finale, including
   that the finale reveals every letter and decoy, and shows the right scores.
 - That the draw is even, by counting the deals of 450 seeds, and that a seed repeats a game.
