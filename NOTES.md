@@ -1,7 +1,8 @@
 # Notes
 
 ## Open questions about the spec
-None.
+- Should `--players "ada, cleo"` be accepted? The ticket allows spaces around a name at the handover,
+  but not in the option, so for now " cleo" is an unknown name.
 
 ## Rules that must always hold
 1. Garments keep their order and spacing around the loop, however far it is hauled.
@@ -13,11 +14,21 @@ None.
 7. A mistyped or impossible move never costs me my turn.
 8. A word that shows me the notebook, the line or the rules on my turn does so at dusk too, and never
    spends or changes a guess.
-9. Nothing that I'm shown before the finale depends on a rival's secrets, beyond what my own searches
-   found, or tells me whether an answer was right. (Rivals' moves are public, whatever their motives.)
+9. Nothing that I'm shown before the finale depends on a rival's secrets or answers, beyond what my own
+   searches found, whether that rival is a person or a computer. Nor does it tell me whether an answer
+   was right. (Rivals' moves are public, whatever their motives.)
+10. With several people, my secrets are shown only between my typing my name and the next wipe, until
+    the finale.
+11. Whichever window is mine, I'm told every move once, in order, before I next move or guess.
 
 ## Other rules
-- You are Ada, and move first. Turns then go clockwise: Bruno, Cleo, Dov.
+- Ada moves first, whoever plays her. Turns then go clockwise: Bruno, Cleo, Dov.
+- An empty `--players` list, or an empty, unknown or repeated name in it, exits with code 2.
+- A seed's deal is the same whoever plays.
+- The closing line gives `--players`, in turn order, unless Ada is the only person.
+- Every list of neighbors, ties included, starts with the reader and goes clockwise.
+- The picture doesn't turn. `[ YOU ]` and `my:` mark the reader's window and laundry.
+- The rules come on your first turn, with a blank line before any moves that were made earlier.
 - The loop has twelve pegs, and a window at every third.
 - The spec's "a different window" means different from your own, and from everyone else's choice.
 - Each of the nine ways to deal the sweethearts is equally likely.
@@ -32,7 +43,8 @@ None.
 - A computer weighs its last turn like any other, and may pass up a delivery.
 - Sweethearts are named once, after the last round.
 - At dusk, `c` follows the notebook with `To name Cleo, type her name in full.`, unless the question
-  is whom Cleo loves. `clues` never does.
+  is whom Cleo loves, or Cleo is answering. `clues` never does.
+- At dusk, `me` is whoever is answering.
 - At dusk, `look` shows the line as the last move left it, whom you love and how many of your notes
   were delivered. It gives no round, nothing left to peg, and no distance for a hanging note.
 - At dusk, anything but a free word or one of the three choices gets `Type one of those three.`
@@ -40,4 +52,14 @@ None.
 - A wrong name costs nothing, and you may give the same name for several rivals.
 - A tie for the most points is a shared win.
 - A typed line has no limit on its length.
-- `quit`, or the end of the input, ends the game with no finale and exit code 0.
+- `quit`, or the end of the input, ends the game for everyone, with no finale and exit code 0.
+
+With several people:
+- At a handover, anything but that person's full name or `quit` repeats the prompt, even a free word.
+- At `Press Enter to hide your turn.`, any line but `quit` goes on, and is never a move.
+- A wipe is a line that holds only `ESC[H`, `ESC[2J` and `ESC[3J`.
+- Leaving wipes the screen first, at any prompt. So does input that can't be read, which exits with 1.
+- A computer's move is told only inside each person's next private turn.
+- At dusk each person, in turn order, has one more private turn, for their notebook and questions.
+- The finale comes once, after the last wipe. It calls everyone by name, and its lists start with Ada.
+  One person alone is "you" there.
