@@ -2,16 +2,16 @@
 import ./courtyard { round_of }
 import ./evidence { Evidence }
 import ./narration { garment_name, object }
-import ./neighbors { Neighbor, you }
+import ./neighbors { Neighbor }
 
-pub fn clues(evidence: Evidence) -> Text {
+pub fn clues(you: Neighbor, evidence: Evidence) -> Text {
   var lines: List<Text> = ["Where they have hauled their own laundry (and in which round):"]
-  for rival in you.rivals() {
+  for rival in you.rivals_clockwise() {
     lines.push("  {rival.title}")
-    for host in rival.rivals() {
+    for host in you.clockwise().filter(other => other != rival) {
       stops = first_stops(rival, host, evidence)
       summary = if stops.is_empty() { "nothing" } else { stops.join(", ") }
-      lines.push("    {"to {object(host)}:".pad_end(9)} {summary}")
+      lines.push("    {"to {object(host, you)}:".pad_end(9)} {summary}")
     }
   }
 
@@ -19,8 +19,8 @@ pub fn clues(evidence: Evidence) -> Text {
     if evidence.findings.is_empty() { "You haven't searched anything." } else { "Your searches:" }
   )
   for finding in evidence.findings {
-    contents = if finding.note_for is some(to) { "a note for {object(to)}" } else { "nothing" }
-    lines.push("  {garment_name(finding.garment)} ({round_of(finding.turn)}) held {contents}")
+    contents = if finding.note_for is some(to) { "a note for {object(to, you)}" } else { "nothing" }
+    lines.push("  {garment_name(finding.garment, you)} ({round_of(finding.turn)}) held {contents}")
   }
 
   lines.join("\n")

@@ -41,7 +41,9 @@ pub fn finale(game: Game, guesses: Guesses) -> Text {
 
 fn correspondence(writer: Neighbor, game: Game, guesses: Guesses) -> Text {
   loves = if writer == you { "love" } else { "loves" }
-  var lines: List<Text> = ["{subject(writer)} {loves} {object(game.sweethearts.of(writer))}."]
+  var lines: List<Text> = [
+    "{subject(writer, you)} {loves} {object(game.sweethearts.of(writer), you)}.",
+  ]
   notes = game.notes_from(writer)
   if notes.is_empty() { lines.push("  Not a word was written.") }
   for at, note in notes {
@@ -54,7 +56,9 @@ fn correspondence(writer: Neighbor, game: Game, guesses: Guesses) -> Text {
 
   for guesser in writer.rivals() {
     named = guesses.get(guesser, writer) else continue
-    lines.push("  {subject(guesser)} {how_it_went(guesser, named, game.sweethearts.of(writer))}.")
+    lines.push(
+      "  {subject(guesser, you)} {how_it_went(guesser, named, game.sweethearts.of(writer))}."
+    )
   }
 
   lines.join("\n")
@@ -65,7 +69,7 @@ fn how_it_went(guesser: Neighbor, named: Neighbor, sweetheart: Neighbor) -> Text
   if named == guesser {
     "wrongly expected to be the one"
   } else {
-    "wrongly suspected {object(named)}"
+    "wrongly suspected {object(named, you)}"
   }
 }
 
@@ -73,8 +77,9 @@ fn outcome(note: Note, game: Game) -> Text {
   moves = game.courtyard.moves
   match note.fate {
     :hanging => "still on the line"
-    :delivered(turn) => "delivered in round {round_of(turn)} by {possessive(moves[turn].by)} haul"
-    :intercepted(turn) => "taken down in round {round_of(turn)} by {object(moves[turn].by)}"
+    :delivered(turn) =>
+      "delivered in round {round_of(turn)} by {possessive(moves[turn].by, you)} haul"
+    :intercepted(turn) => "taken down in round {round_of(turn)} by {object(moves[turn].by, you)}"
   }
 }
 
@@ -103,7 +108,7 @@ fn scoreboard(game: Game, guesses: Guesses) -> Text {
   var rows: List<List<Text>> = [["", "Delivered", "Named", "Points"]]
   for player in Neighbor.all.sorted_by(each => -score(each, game, guesses).points) {
     earned = score(player, game, guesses)
-    rows.push([subject(player), "{earned.delivered}", "{earned.named}", "{earned.points}"])
+    rows.push([subject(player, you), "{earned.delivered}", "{earned.named}", "{earned.points}"])
   }
 
   unicode.format_table(rows, [:left, :right, :right, :right]).trim_end()
@@ -114,6 +119,6 @@ fn verdict(best: [Neighbor]) -> Text {
     return if winner == you { "You win!" } else { "{winner.title} wins!" }
   }
 
-  names = best.map(winner => subject(winner))
+  names = best.map(winner => subject(winner, you))
   "{names[..names.size - 1].join(", ")} and {names[names.size - 1]} share the win!"
 }

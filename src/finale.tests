@@ -75,7 +75,7 @@ test "every letter and decoy of any game is revealed, under its owner's name" (s
   sections = finale(game, Guesses.new()).split_text("\n\n").list()
   for at, owner in Neighbor.all {
     section = sections[1 + at]
-    expect section.starts_with(subject(owner))
+    expect section.starts_with(subject(owner, you))
 
     var written = 0, decoys = List<Text>()
     for move in game.courtyard.moves {

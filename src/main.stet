@@ -41,8 +41,8 @@ claim before Game.play(game, action) {
 }
 
 // Your notebook is never written from anyone else's searches.
-claim before clues(evidence) {
-  every finding in evidence.findings { finding.by == you }
+claim before clues(reader, evidence) {
+  every finding in evidence.findings { finding.by == reader }
 }
 
 // Each computer's guesses in the finale are those of `computer.guess`, which uses no secrets.
@@ -81,11 +81,11 @@ fn play_game(seed: Int) {
       take_computer_turn(edit game, edit rng)
     }
 
-    Console.print(narration.latest_turn(game))
+    Console.print(narration.latest_turn(you, game))
   }
 
   Console.print("\n=== Dusk: who loves whom? ===")
-  Console.print(clues(evidence_for(you, game)))
+  Console.print(clues(you, evidence_for(you, game)))
   Console.print(finale(game, collect_guesses(game, edit input)))
 }
 
@@ -99,7 +99,7 @@ fn take_your_turn(edit game: Game, edit input: io.Reader) {
 
   claim if fails { identical(game, old game) }
 
-  Console.print(narration.situation(game))
+  Console.print(narration.situation(you, game))
   loop {
     invariant identical(game, old game)
 
@@ -119,9 +119,9 @@ fn take_your_turn(edit game: Game, edit input: io.Reader) {
 
 fn handle_aside(aside: commands.Aside, game: Game) {
   match aside {
-    :look if game.courtyard.is_over() => Console.print(narration.situation_at_dusk(game))
-    :look => Console.print(narration.situation(game))
-    :clues => Console.print(clues(evidence_for(you, game)))
+    :look if game.courtyard.is_over() => Console.print(narration.situation_at_dusk(you, game))
+    :look => Console.print(narration.situation(you, game))
+    :clues => Console.print(clues(you, evidence_for(you, game)))
     :help => Console.print(commands.help)
     :quit => fail Quit {}
   }

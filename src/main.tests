@@ -205,10 +205,10 @@ table typed(action: Action) -> Text {
 
 // Tries random moves until one is allowed, with free commands and typing mistakes among them.
 fn Script.add_your_turn(edit self, edit game: Game, edit whim: Rng) {
-  @print(narration.situation(game))
+  @print(narration.situation(:ada, game))
   asides: List<(Text, Text)> = [
-    ("clues", clues(evidence_for(:ada, game))),
-    ("look", narration.situation(game)),
+    ("clues", clues(:ada, evidence_for(:ada, game))),
+    ("look", narration.situation(:ada, game)),
     ("help", commands.help),
     ("haul 4", commands.Mistake.bad_distance.advice),
     ("dance", commands.Mistake.unknown_word.advice),
@@ -243,14 +243,14 @@ fn typed_loosely(word: Str, edit whim: Rng) -> Text {
 
 // Lines that don't answer whom the rival loves, and what each prints.
 fn non_answers(rival: Neighbor, game: Game) -> List<(Text, Text)> {
-  notebook = clues(evidence_for(:ada, game))
+  notebook = clues(:ada, evidence_for(:ada, game))
   hint = if rival == :cleo { "" } else { "\n{cleo_hint}" }
   mistakes: List<Text> = [rival.name, "", "s", "haul 1", "c c"]
   asides: List<(Text, Text)> = [
     ("clues", notebook),
     ("c", notebook + hint),
-    ("look", narration.situation_at_dusk(game)),
-    ("l", narration.situation_at_dusk(game)),
+    ("look", narration.situation_at_dusk(:ada, game)),
+    ("l", narration.situation_at_dusk(:ada, game)),
     ("help", commands.help),
     ("?", commands.help),
   ]
@@ -295,11 +295,11 @@ fn random_script(seed: Int) -> Script {
       game.play(computer.choose_action(game, edit rng))
     }
 
-    script.print(narration.latest_turn(game))
+    script.print(narration.latest_turn(:ada, game))
   }
 
   script.print("\n=== Dusk: who loves whom? ===")
-  script.print(clues(evidence_for(:ada, game)))
+  script.print(clues(:ada, evidence_for(:ada, game)))
   guesses = script.add_guesses(game, edit whim)
   script.print(finale(game, guesses))
   script.print("(To play this deal again: --seed {seed})")

@@ -1,41 +1,43 @@
-// What you're told during a game: the public moves, and your own secrets.
+// What you're told during a game: the public moves, and your own secrets. `you` is the reader.
 import ./clothesline { Garment, Line, shortest_way, window }
 import ./courtyard { Move, longest_haul, rounds }
 import ./evidence { Evidence, evidence_for, look_alike }
 import ./game { Finding, Game, Note, notes_each }
-import ./neighbors { Neighbor, you }
+import ./neighbors { Neighbor }
 import ./picture
 
-pub fn subject(neighbor: Neighbor) -> Text {
+pub fn subject(neighbor: Neighbor, you: Neighbor) -> Text {
   if neighbor == you { "You" } else { neighbor.title }
 }
 
-pub fn object(neighbor: Neighbor) -> Text {
+pub fn object(neighbor: Neighbor, you: Neighbor) -> Text {
   if neighbor == you { "you" } else { neighbor.title }
 }
 
-pub fn possessive(neighbor: Neighbor) -> Text {
+pub fn possessive(neighbor: Neighbor, you: Neighbor) -> Text {
   if neighbor == you { "your" } else { "{neighbor.title}'s" }
 }
 
-pub fn garment_name(garment: Garment) -> Text { "{possessive(garment.owner)} {garment.kind.name}" }
+pub fn garment_name(garment: Garment, you: Neighbor) -> Text {
+  "{possessive(garment.owner, you)} {garment.kind.name}"
+}
 
 fn signed(distance: Int) -> Text {
   if distance > 0 { "+{distance}" } else { "{distance}" }
 }
 
 // The latest move, and whatever you alone learned from it.
-pub fn latest_turn(game: Game) -> Text {
+pub fn latest_turn(you: Neighbor, game: Game) -> Text {
   require not game.courtyard.moves.is_empty()
 
-  latest_turn_from(evidence_for(you, game), game.notes_from(you))
+  latest_turn_from(you, evidence_for(you, game), game.notes_from(you))
 }
 
-fn latest_turn_from(evidence: Evidence, your_notes: [Note]) -> Text {
+fn latest_turn_from(you: Neighbor, evidence: Evidence, your_notes: [Note]) -> Text {
   moves = evidence.courtyard.moves
   turn = moves.size - 1
-  var lines = as_everyone_saw(moves[turn])
-  if evidence.finding_on(turn) is some(finding) { lines.push("  * {discovery(finding)}") }
+  var lines = as_everyone_saw(moves[turn], you)
+  if evidence.finding_on(turn) is some(finding) { lines.push("  * {discovery(finding, you)}") }
 
   for note in your_notes {
     if note.fate == :delivered(turn) {
@@ -48,8 +50,8 @@ fn latest_turn_from(evidence: Evidence, your_notes: [Note]) -> Text {
   lines.join("\n")
 }
 
-fn as_everyone_saw(move: Move) -> List<Text> {
-  who = subject(move.by)
+fn as_everyone_saw(move: Move, you: Neighbor) -> List<Text> {
+  who = subject(move.by, you)
   s = if move.by == you { "" } else { "s" }
   match move.deed {
     :pegged(garment) => {
@@ -58,66 +60,66 @@ fn as_everyone_saw(move: Move) -> List<Text> {
     }
     :hauled(distance) => {
       heading: List<Text> = ["{who} haul{s} {signed(distance)}."]
-      heading + Neighbor.all.filter_map(neighbor => arrival(move.line_after, neighbor))
+      heading + you.clockwise().filter_map(neighbor => arrival(move.line_after, neighbor, you))
     }
-    :searched(garment) => ["{who} take{s} down {garment_name(garment)} and look{s} inside."]
+    :searched(garment) => ["{who} take{s} down {garment_name(garment, you)} and look{s} inside."]
   }
 }
 
-fn arrival(line: Line, neighbor: Neighbor) -> Text? {
+fn arrival(line: Line, neighbor: Neighbor, you: Neighbor) -> Text? {
   garment = try line.outside(neighbor)
-  "    {garment_name(garment)} stops at {possessive(neighbor)} window"
+  "    {garment_name(garment, you)} stops at {possessive(neighbor, you)} window"
 }
 
-fn discovery(finding: Finding) -> Text {
+fn discovery(finding: Finding, you: Neighbor) -> Text {
   to = finding.note_for else return "It's empty."
   writer = finding.garment.owner
   if writer == you {
     return "You find your own note, which now will never arrive."
   }
 
-  "A note! {writer.title} is in love with {object(to)}."
+  "A note! {writer.title} is in love with {object(to, you)}."
 }
 
 // The courtyard and your own affairs, at the start of your turn.
-pub fn situation(game: Game) -> Text {
+pub fn situation(you: Neighbor, game: Game) -> Text {
   courtyard = game.courtyard
   notes = game.notes_from(you)
   garments_left = courtyard.basket(you).size.with_noun("garment", "garments")
   notes_left = (notes_each - notes.size).with_noun("note", "notes")
   var lines: List<Text> = [
     "\n=== Round {courtyard.round()} of {rounds} ===",
-    picture.draw(courtyard.line),
-    "{your_courtship(game)} Left to peg: {garments_left}, {notes_left}.",
+    picture.draw(you, courtyard.line),
+    "{your_courtship(you, game)} Left to peg: {garments_left}, {notes_left}.",
   ]
   for note in notes {
-    if note.fate is :hanging { lines.push(whereabouts(note, courtyard.line)) }
+    if note.fate is :hanging { lines.push(whereabouts(note, courtyard.line, you)) }
   }
 
   lines.join("\n")
 }
 
 // The same after the last round, when nothing more can be pegged up or hauled.
-pub fn situation_at_dusk(game: Game) -> Text {
-  "\n=== Dusk ===\n{picture.draw(game.courtyard.line)}\n{your_courtship(game)}"
+pub fn situation_at_dusk(you: Neighbor, game: Game) -> Text {
+  "\n=== Dusk ===\n{picture.draw(you, game.courtyard.line)}\n{your_courtship(you, game)}"
 }
 
-fn your_courtship(game: Game) -> Text {
+fn your_courtship(you: Neighbor, game: Game) -> Text {
   delivered = game.notes_from(you).count(note => note.fate is :delivered(_))
   "You love {game.sweethearts.of(you).title}. Delivered: {delivered}."
 }
 
-fn whereabouts(note: Note, line: Line) -> Text {
+fn whereabouts(note: Note, line: Line, you: Neighbor) -> Text {
   spot = line.find(note.garment) else panic("a hanging note's garment is on the line")
   way = shortest_way(spot, window(note.to))
   advice = if way.abs() <= longest_haul { "one haul" } else { "two hauls" }
-  "The note in {garment_name(note.garment)} has {signed(way)} to go ({advice})."
+  "The note in {garment_name(note.garment, you)} has {signed(way)} to go ({advice})."
 }
 
 // What you're told is the same in any two games that look the same from your window.
-pub proof fn narration_keeps_secrets(one: Game, other: Game) {
+pub proof fn narration_keeps_secrets(you: Neighbor, one: Game, other: Game) {
   require look_alike(you, one, other)
-  claim situation(one) == situation(other)
-  claim situation_at_dusk(one) == situation_at_dusk(other)
-  claim one.courtyard.moves.is_empty() or latest_turn(one) == latest_turn(other)
+  claim situation(you, one) == situation(you, other)
+  claim situation_at_dusk(you, one) == situation_at_dusk(you, other)
+  claim one.courtyard.moves.is_empty() or latest_turn(you, one) == latest_turn(you, other)
 }

@@ -3,7 +3,7 @@ import ./game { Action }
 import ./sample_games { game_after, random_action, twin_games }
 
 test "a haul lists what stops at the windows, and tells you of your own delivery" {
-  expect latest_turn(game_after([:peg_note, :peg_note, :haul(3)])) == """
+  expect latest_turn(:ada, game_after([:peg_note, :peg_note, :haul(3)])) == """
     Cleo hauls +3.
         your shirt stops at Bruno's window
         Bruno's shirt stops at Cleo's window
@@ -12,34 +12,36 @@ test "a haul lists what stops at the windows, and tells you of your own delivery
 }
 
 test "you learn what your own search finds" {
-  expect latest_turn(game_after([:haul(1), :peg_note, :haul(-1), :haul(-2), :search]))
+  expect latest_turn(:ada, game_after([:haul(1), :peg_note, :haul(-1), :haul(-2), :search]))
     == "You take down Bruno's shirt and look inside.\n  * A note! Bruno is in love with Cleo."
-  expect latest_turn(game_after([:haul(1), :peg_decoy, :haul(-1), :haul(-2), :search]))
+  expect latest_turn(:ada, game_after([:haul(1), :peg_decoy, :haul(-1), :haul(-2), :search]))
     == "You take down Bruno's shirt and look inside.\n  * It's empty."
-  expect latest_turn(game_after([:peg_note, :peg_note, :peg_note, :peg_note, :search]))
+  expect latest_turn(:ada, game_after([:peg_note, :peg_note, :peg_note, :peg_note, :search]))
     .ends_with("You find your own note, which now will never arrive.")
 }
 
 test "you're told when your note is intercepted" {
-  expect latest_turn(game_after([:peg_note, :haul(-1), :haul(-2), :search])) == """
+  expect latest_turn(:ada, game_after([:peg_note, :haul(-1), :haul(-2), :search])) == """
     Dov takes down your shirt and looks inside.
       * Your note was in it! It has been read, and will never arrive.
     """
 }
 
 test "the situation says how far each of your notes has to go" {
-  near = situation(game_after([:peg_note, :haul(3), :peg_decoy, :peg_decoy, :peg_note, :haul(1)]))
+  near =
+    situation(:ada, game_after([:peg_note, :haul(3), :peg_decoy, :peg_decoy, :peg_note, :haul(1)]))
   expect near.contains("You love Bruno. Delivered: 1. Left to peg: 4 garments, 1 note.")
   expect near.ends_with("The note in your sock has +2 to go (one haul).")
-  expect situation(game_after([:peg_note, :haul(-2)])).ends_with("has +5 to go (two hauls).")
-  expect situation(game_after([:peg_note, :haul(-2), :haul(-3)])).ends_with("-4 to go (two hauls).")
+  expect situation(:ada, game_after([:peg_note, :haul(-2)])).ends_with("has +5 to go (two hauls).")
+  expect situation(:ada, game_after([:peg_note, :haul(-2), :haul(-3)]))
+    .ends_with("-4 to go (two hauls).")
 }
 
 test "the situation lists every note on its way, and doesn't count a lost one as delivered" {
   lost: List<Action> = [:peg_note, :haul(-1), :haul(-2), :search]
   second: List<Action> = [:peg_note, :haul(-1), :haul(-2), :haul(-1)]
   third: List<Action> = [:peg_note, :haul(2), :haul(3), :haul(1)]
-  expect situation(game_after(lost + second + third)).ends_with("""
+  expect situation(:ada, game_after(lost + second + third)).ends_with("""
     You love Bruno. Delivered: 0. Left to peg: 3 garments, 0 notes.
     The note in your sock has +1 to go (one haul).
     The note in your apron has -3 to go (one haul).
@@ -49,14 +51,14 @@ test "the situation lists every note on its way, and doesn't count a lost one as
 test "the situation names the round" {
   round = each(1..=12)
   game = game_after(List.filled(4 * (round - 1), Action.haul(1)))
-  expect situation(game).starts_with("\n=== Round {round} of 12 ===\n")
+  expect situation(:ada, game).starts_with("\n=== Round {round} of 12 ===\n")
 }
 
 test "dusk shows what the last move did, and no distance for a note that still hangs" {
   eleventh: List<Action> = [:peg_note, :haul(1), :haul(1), :haul(-1)]
   twelfth: List<Action> = [:peg_note, :haul(1), :haul(-1), :haul(2)]
   game = game_after(List.filled(40, Action.haul(1)) + eleventh + twelfth)
-  expect situation_at_dusk(game) == """
+  expect situation_at_dusk(:ada, game) == """
 
     === Dusk ===
                    [ YOU ]                      [ Bruno ]
@@ -71,11 +73,13 @@ test "dusk shows what the last move did, and no distance for a note that still h
 }
 
 test "a haul says what stops at your own window too" {
-  expect latest_turn(game_after([:haul(1), :peg_note, :haul(-3)]))
+  expect latest_turn(:ada, game_after([:haul(1), :peg_note, :haul(-3)]))
     == "Cleo hauls -3.\n    Bruno's shirt stops at your window"
 }
 
 test "until you search, you're told nothing of your rivals' secrets" (actions: List<Action>) {
+  you = Neighbor.ada
+
   // You love Bruno in both deals. In the second, your rivals love others, and write no notes.
   var one = game_after([], deal: 1), other = game_after([], deal: 2)
   for action in actions {
@@ -83,13 +87,15 @@ test "until you search, you're told nothing of your rivals' secrets" (actions: L
     if is_yours and action is :search { continue }
     one.play(action) catch _ { continue }
     other.play(if action is :peg_note and not is_yours { :peg_decoy } else { action })
-    expect latest_turn(one) == latest_turn(other) and situation(one) == situation(other)
+    expect latest_turn(you, one) == latest_turn(you, other)
+      and situation(you, one) == situation(you, other)
   }
 }
 
-test "your searches tell you nothing but what they find" (seed: u32) {
+test "your searches tell you nothing but what they find" (you: Neighbor, seed: u32) {
   for (one, other) in twin_games(you, seed) {
-    expect latest_turn(one) == latest_turn(other) and situation(one) == situation(other)
+    expect latest_turn(you, one) == latest_turn(you, other)
+      and situation(you, one) == situation(you, other)
   }
 }
 
@@ -103,20 +109,21 @@ test "you aren't told what a rival's search finds, even after one of your own" {
     :haul(-2),
     :search,
   ]
-  expect latest_turn(game_after(yours + cleos)) == "Cleo takes down Bruno's shirt and looks inside."
+  expect latest_turn(:ada, game_after(yours + cleos))
+    == "Cleo takes down Bruno's shirt and looks inside."
 }
 
 test "you're told your own sweetheart in every deal" {
   deal = each(0..9)
   sweetheart = ["Bruno", "Cleo", "Dov"][deal / 3]
-  expect situation(game_after([], deal)).contains("\nYou love {sweetheart}. ")
+  expect situation(:ada, game_after([], deal)).contains("\nYou love {sweetheart}. ")
 }
 
 test "pegging names the garment" {
   round: List<Action> = [:peg_note, :peg_decoy, :haul(2), :haul(-1)]
-  expect latest_turn(game_after([:peg_note])) == "You peg up a shirt."
-  expect latest_turn(game_after(round + [:peg_note, :peg_note])) == "Bruno pegs up a sock."
-  expect latest_turn(game_after(round + round + [:peg_decoy])) == "You peg up an apron."
+  expect latest_turn(:ada, game_after([:peg_note])) == "You peg up a shirt."
+  expect latest_turn(:ada, game_after(round + [:peg_note, :peg_note])) == "Bruno pegs up a sock."
+  expect latest_turn(:ada, game_after(round + round + [:peg_decoy])) == "You peg up an apron."
 }
 
 // The notes that were on their way before a move, and aren't after it.
@@ -124,14 +131,15 @@ fn notes_ended(before: Game, after: Game) -> List<Note> {
   before.notes.filter(note => not after.notes.has(note))
 }
 
-fn secrets_due(action: Action, mover: Neighbor, ended: [Note]) -> List<Text> {
+fn secrets_due(you: Neighbor, action: Action, mover: Neighbor, ended: [Note]) -> List<Text> {
   if action is :search and mover == you {
     note = ended.first() else return ["It's empty."]
     if note.garment.owner == you {
       return ["You find your own note, which now will never arrive."]
     }
 
-    return ["A note! {note.garment.owner.title} is in love with {note.to.title}."]
+    sweetheart = if note.to == you { "you" } else { note.to.title }
+    return ["A note! {note.garment.owner.title} is in love with {sweetheart}."]
   }
 
   ended.filter(note => note.garment.owner == you).map(note => if action is :search {
@@ -142,13 +150,41 @@ fn secrets_due(action: Action, mover: Neighbor, ended: [Note]) -> List<Text> {
 }
 
 test "in any game, you're told what each search of yours finds and how each note ends" (seed: u32) {
+  you = each(Neighbor.all)
   var rng = random.new(seed), game = game_after([], deal: rng.below(9))
   while not game.courtyard.is_over() {
     before = copy game
     action = random_action(edit rng)
     game.play(action) catch _ { continue }
-    told = latest_turn(game)
+    told = latest_turn(you, game)
     expect told.split_text("\n  * ").list()[1..].join("\n")
-      == secrets_due(action, before.courtyard.mover(), notes_ended(before, game)).join("\n")
+      == secrets_due(you, action, before.courtyard.mover(), notes_ended(before, game)).join("\n")
   }
+}
+
+test "a haul's stops start at the reader's window" {
+  game = game_after([:peg_note, :peg_note, :peg_decoy, :haul(3)])
+  expect latest_turn(:cleo, game) == """
+    Dov hauls +3.
+        Bruno's shirt stops at your window
+        your shirt stops at Dov's window
+        Ada's shirt stops at Bruno's window
+    """
+  expect latest_turn(:bruno, game) == """
+    Dov hauls +3.
+        Ada's shirt stops at your window
+        your shirt stops at Cleo's window
+        Cleo's shirt stops at Dov's window
+      * Unseen, your note slips in at Cleo's window. Delivered!
+    """
+}
+
+test "the situation is the reader's own" {
+  game = game_after([:peg_note, :peg_note, :haul(3), :peg_note, :haul(-1)])
+  expect situation(:dov, game).ends_with("""
+    You love Ada. Delivered: 0. Left to peg: 5 garments, 2 notes.
+    The note in your shirt has +4 to go (two hauls).
+    """)
+  expect situation(:cleo, game).ends_with("Dov. Delivered: 0. Left to peg: 6 garments, 3 notes.")
+  expect situation_at_dusk(:bruno, game).ends_with("\nYou love Cleo. Delivered: 1.")
 }

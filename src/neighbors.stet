@@ -13,6 +13,13 @@ pub const you = Neighbor.ada
 
 pub fn Neighbor.rivals(self) -> List<Neighbor> { Neighbor.all.filter(other => other != self) }
 
+// All four, starting with this one. Every list that a person reads is in this order.
+pub fn Neighbor.clockwise(self) -> List<Neighbor> {
+  Neighbor.all[Int(self)..] + Neighbor.all[..Int(self)]
+}
+
+pub fn Neighbor.rivals_clockwise(self) -> List<Neighbor> { @clockwise()[1..] }
+
 pub type Sweethearts { beloved: [Neighbor; 4] }
   // Nobody is their own sweetheart, and no two neighbors have the same one.
   claim every one: Neighbor { @beloved[Int(one)] != one }
@@ -49,4 +56,10 @@ test "each of the nine deals is listed once" {
   deals = possible_sweethearts()
   expect deals.size == 9
   for deal in deals { expect deals.count(other => other == deal) == 1 }
+}
+
+test "a reader's lists start with the reader and go clockwise" {
+  expect Neighbor.ada.clockwise() == [:ada, :bruno, :cleo, :dov]
+  expect Neighbor.cleo.clockwise() == [:cleo, :dov, :ada, :bruno]
+  expect Neighbor.dov.rivals_clockwise() == [:ada, :bruno, :cleo]
 }

@@ -3,7 +3,7 @@ import ./sample_games { game_after }
 
 test "garments are drawn beside their pegs" {
   game = game_after([:peg_note, :peg_decoy, :haul(-2), :peg_note, :peg_decoy])
-  expect "\n" + draw(game.courtyard.line) == """
+  expect "\n" + draw(:ada, game.courtyard.line) == """
 
                    [ YOU ]                      [ Bruno ]
        .----+---->----+---->----+---->----+---->----+---->----+----.
@@ -22,7 +22,21 @@ test "a full line is drawn in order around the loop" {
     line.set(6 + spot, Garment { owner: :cleo, kind })
   }
 
-  rows = draw(line)
+  rows = draw(:ada, line)
   expect rows.lines()[2] == "     my:shirt  my:sock   my:apron  my:scarf  my:vest  my:mitten"
   expect rows.lines()[4] == "     C:mitten   C:vest   C:scarf   C:apron    C:sock   C:shirt"
+}
+
+test "the picture doesn't turn, and marks the reader's window and laundry" {
+  game = game_after([:peg_note, :peg_decoy, :peg_note])
+  expect "\n" + draw(:cleo, game.courtyard.line) == """
+
+                   [ Ada ]                      [ Bruno ]
+       .----+---->----+---->----+---->----+---->----+---->----+----.
+                   A:shirt                       B:shirt
+      (O)                                                         (O)
+                                                 my:shirt
+       '----+----<----+----<----+----<----+----<----+----<----+----'
+                   [ Dov ]                       [ YOU ]
+    """
 }
