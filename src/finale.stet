@@ -3,7 +3,7 @@ import unicode
 import ./courtyard { round_of }
 import ./game { Game, Note, notes_each }
 import ./narration { object, possessive, subject }
-import ./neighbors { Neighbor, you }
+import ./neighbors { Neighbor }
 import ./scoring { Guesses, score, winners }
 
 // What each neighbor writes, in order.
@@ -30,16 +30,20 @@ table letters(writer: Neighbor) -> [Str; notes_each] {
   ]
 }
 
-pub fn finale(game: Game, guesses: Guesses) -> Text {
+// `you` is none if several people read it together.
+pub fn finale(you: Neighbor?, game: Game, guesses: Guesses) -> Text {
   var sections: List<Text> = ["\n=== The washing comes in ==="]
-  for writer in Neighbor.all { sections.push(correspondence(writer, game, guesses)) }
-  sections.push(couples(game))
-  sections.push(scoreboard(game, guesses))
-  sections.push(verdict(winners(game, guesses)))
+  for writer in listed(you) { sections.push(correspondence(writer, game, guesses, you)) }
+  sections.push(couples(game, you))
+  sections.push(scoreboard(game, guesses, you))
+  best = winners(game, guesses)
+  sections.push(verdict(listed(you).filter(player => best.has(player)), you))
   sections.join("\n\n")
 }
 
-fn correspondence(writer: Neighbor, game: Game, guesses: Guesses) -> Text {
+fn listed(you: Neighbor?) -> List<Neighbor> { (you else Neighbor.ada).clockwise() }
+
+fn correspondence(writer: Neighbor, game: Game, guesses: Guesses, you: Neighbor?) -> Text {
   loves = if writer == you { "love" } else { "loves" }
   var lines: List<Text> = [
     "{subject(writer, you)} {loves} {object(game.sweethearts.of(writer), you)}.",
@@ -48,23 +52,23 @@ fn correspondence(writer: Neighbor, game: Game, guesses: Guesses) -> Text {
   if notes.is_empty() { lines.push("  Not a word was written.") }
   for at, note in notes {
     lines.push("  \"{letters(writer)[at]}\"")
-    lines.push("      in the {note.garment.kind.name}, {outcome(note, game)}")
+    lines.push("      in the {note.garment.kind.name}, {outcome(note, game, you)}")
   }
 
   decoys = decoys_from(writer, game)
   if not decoys.is_empty() { lines.push("  Decoys: {decoys.join(", ")}.") }
 
-  for guesser in writer.rivals() {
+  for guesser in listed(you).filter(other => other != writer) {
     named = guesses.get(guesser, writer) else continue
     lines.push(
-      "  {subject(guesser, you)} {how_it_went(guesser, named, game.sweethearts.of(writer))}."
+      "  {subject(guesser, you)} {how_it_went(guesser, named, game.sweethearts.of(writer), you)}."
     )
   }
 
   lines.join("\n")
 }
 
-fn how_it_went(guesser: Neighbor, named: Neighbor, sweetheart: Neighbor) -> Text {
+fn how_it_went(guesser: Neighbor, named: Neighbor, sweetheart: Neighbor, you: Neighbor?) -> Text {
   if named == sweetheart { return "guessed it" }
   if named == guesser {
     "wrongly expected to be the one"
@@ -73,7 +77,7 @@ fn how_it_went(guesser: Neighbor, named: Neighbor, sweetheart: Neighbor) -> Text
   }
 }
 
-fn outcome(note: Note, game: Game) -> Text {
+fn outcome(note: Note, game: Game, you: Neighbor?) -> Text {
   moves = game.courtyard.moves
   match note.fate {
     :hanging => "still on the line"
@@ -95,18 +99,18 @@ fn decoys_from(owner: Neighbor, game: Game) -> List<Text> {
 }
 
 // Four people make either two couples or one ring.
-fn couples(game: Game) -> Text {
-  yours = game.sweethearts.of(you)
-  if game.sweethearts.of(yours) == you {
-    "{yours.title} loved you all along! Two couples walk out tonight."
-  } else {
-    "Everyone is loved, and nobody is loved back. There's always next washday."
+fn couples(game: Game, you: Neighbor?) -> Text {
+  if game.sweethearts.of(game.sweethearts.of(:ada)) != :ada {
+    return "Everyone is loved, and nobody is loved back. There's always next washday."
   }
+
+  reader = you else return "Two couples walk out tonight."
+  "{game.sweethearts.of(reader).title} loved you all along! Two couples walk out tonight."
 }
 
-fn scoreboard(game: Game, guesses: Guesses) -> Text {
+fn scoreboard(game: Game, guesses: Guesses, you: Neighbor?) -> Text {
   var rows: List<List<Text>> = [["", "Delivered", "Named", "Points"]]
-  for player in Neighbor.all.sorted_by(each => -score(each, game, guesses).points) {
+  for player in listed(you).sorted_by(each => -score(each, game, guesses).points) {
     earned = score(player, game, guesses)
     rows.push([subject(player, you), "{earned.delivered}", "{earned.named}", "{earned.points}"])
   }
@@ -114,7 +118,7 @@ fn scoreboard(game: Game, guesses: Guesses) -> Text {
   unicode.format_table(rows, [:left, :right, :right, :right]).trim_end()
 }
 
-fn verdict(best: [Neighbor]) -> Text {
+fn verdict(best: [Neighbor], you: Neighbor?) -> Text {
   if best is [winner] {
     return if winner == you { "You win!" } else { "{winner.title} wins!" }
   }

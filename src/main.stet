@@ -46,7 +46,7 @@ claim before clues(reader, evidence) {
 }
 
 // Each computer's guesses in the finale are those of `computer.guess`, which uses no secrets.
-claim before finale(game, guesses) {
+claim before finale(_, game, guesses) {
   every guesser in Neighbor.all { are_deduced(guesses, guesser, guesser.rivals(), game) }
 }
 
@@ -86,7 +86,7 @@ fn play_game(seed: Int) {
 
   Console.print("\n=== Dusk: who loves whom? ===")
   Console.print(clues(you, evidence_for(you, game)))
-  Console.print(finale(game, collect_guesses(game, edit input)))
+  Console.print(finale(you, game, collect_guesses(game, edit input)))
 }
 
 fn take_your_turn(edit game: Game, edit input: io.Reader) {

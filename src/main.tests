@@ -301,7 +301,7 @@ fn random_script(seed: Int) -> Script {
   script.print("\n=== Dusk: who loves whom? ===")
   script.print(clues(:ada, evidence_for(:ada, game)))
   guesses = script.add_guesses(game, edit whim)
-  script.print(finale(game, guesses))
+  script.print(finale(:ada, game, guesses))
   script.print("(To play this deal again: --seed {seed})")
   script
 }

@@ -6,15 +6,16 @@ import ./game { Finding, Game, Note, notes_each }
 import ./neighbors { Neighbor }
 import ./picture
 
-pub fn subject(neighbor: Neighbor, you: Neighbor) -> Text {
+// With no single reader, these call everyone by name.
+pub fn subject(neighbor: Neighbor, you: Neighbor?) -> Text {
   if neighbor == you { "You" } else { neighbor.title }
 }
 
-pub fn object(neighbor: Neighbor, you: Neighbor) -> Text {
+pub fn object(neighbor: Neighbor, you: Neighbor?) -> Text {
   if neighbor == you { "you" } else { neighbor.title }
 }
 
-pub fn possessive(neighbor: Neighbor, you: Neighbor) -> Text {
+pub fn possessive(neighbor: Neighbor, you: Neighbor?) -> Text {
   if neighbor == you { "your" } else { "{neighbor.title}'s" }
 }
 
