@@ -1,25 +1,28 @@
 // What you can type, and what you're told if it won't do.
 import ./courtyard { Haul, Refusal, longest_haul, rounds }
 import ./game { Action, notes_each }
-import ./neighbors { Neighbor, you }
+import ./neighbors { Neighbor }
 import ./scoring { points_for_naming, points_for_note }
 
-pub const help: Text = """
-  You are Ada. You, Bruno, Cleo and Dov share one looped clothesline, and each
-  of you secretly loves a different neighbor. Each turn, do one thing:
-
-    note     peg up a garment with one of your {notes_each} love notes inside
-    decoy    peg up an empty one, which looks just the same
-    haul N   move the whole line: +1 to +{longest_haul} with the arrows, -1 to -{longest_haul} against
-    search   take down what hangs outside your window, and keep any note in it
-
-  A note is secretly delivered when anyone's haul STOPS it at the right window.
-  After {rounds} rounds, everyone guesses who loves whom. Each delivered note
-  scores {points_for_note}, and each rival's sweetheart that you name scores {points_for_naming}.
-  The neighbors watch where you haul your laundry, so lay a false trail.
-
-  These don't take a turn: look, clues, help, quit.
+pub fn help(you: Neighbor) -> Text {
+  rivals = you.rivals_clockwise().map(rival => rival.title)
   """
+    You are {you.title}. You, {rivals[0]}, {rivals[1]} and {rivals[2]} share one looped clothesline, and each
+    of you secretly loves a different neighbor. Each turn, do one thing:
+
+      note     peg up a garment with one of your {notes_each} love notes inside
+      decoy    peg up an empty one, which looks just the same
+      haul N   move the whole line: +1 to +{longest_haul} with the arrows, -1 to -{longest_haul} against
+      search   take down what hangs outside your window, and keep any note in it
+
+    A note is secretly delivered when anyone's haul STOPS it at the right window.
+    After {rounds} rounds, everyone guesses who loves whom. Each delivered note
+    scores {points_for_note}, and each rival's sweetheart that you name scores {points_for_naming}.
+    The neighbors watch where you haul your laundry, so lay a false trail.
+
+    These don't take a turn: look, clues, help, quit.
+    """
+}
 
 // What you can ask for at any prompt, without spending a turn or a guess.
 pub type Aside = look | clues | help | quit
@@ -72,7 +75,7 @@ fn parse_haul(word: Str) -> Haul {
 pub fn is_cleos_initial(line: Str) -> Bool { line.trim().equals_no_case_ascii("c") }
 
 // Reads a name, "me", or an initial that isn't short for an aside.
-pub fn parse_neighbor(line: Str) -> Neighbor? {
+pub fn parse_neighbor(line: Str, you: Neighbor) -> Neighbor? {
   if parse_aside(line) is not none { return none }
   word = line.trim().lower_ascii()
   if word == "me" { return you }

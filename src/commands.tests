@@ -16,11 +16,11 @@ test "anything else is unknown" {
 }
 
 test "a neighbor is named in full, or by any initial but c" {
-  expect parse_neighbor(each("Cleo", " CLEO ")) == :cleo
-  expect parse_neighbor(each("me", "ada", "a")) == :ada
-  expect parse_neighbor(each("bruno", " b ")) == :bruno
-  expect parse_neighbor(each("dov", "D")) == :dov
-  expect parse_neighbor(each("", "cl", "zed", " c ", "C")) is none
+  expect parse_neighbor(each("Cleo", " CLEO "), :ada) == :cleo
+  expect parse_neighbor(each("me", "ada", "a"), :ada) == :ada
+  expect parse_neighbor(each("bruno", " b "), :ada) == :bruno
+  expect parse_neighbor(each("dov", "D"), :ada) == :dov
+  expect parse_neighbor(each("", "cl", "zed", " c ", "C"), :ada) is none
 }
 
 test "each refusal says what's in the way" {
@@ -28,3 +28,13 @@ test "each refusal says what's in the way" {
   expect explain(:basket_empty).contains("no garments left")
   expect explain(:no_notes_left).contains("no notes left")
 }
+
+test "me is whoever is answering, and c is still nobody" {
+  you = each(Neighbor.all)
+  expect parse_neighbor(" Me ", you) == you
+  expect parse_neighbor("a", you) == :ada
+  expect parse_neighbor("c", you) is none
+}
+
+expect help(:ada).starts_with("You are Ada. You, Bruno, Cleo and Dov share one looped")
+expect help(:cleo).starts_with("You are Cleo. You, Dov, Ada and Bruno share one looped")

@@ -32,6 +32,11 @@ pub fn Courtyard.round(self) -> Int { round_of(@moves.size) }
 
 pub fn Courtyard.is_over(self) -> Bool { @moves.size >= turns }
 
+// The turn on which a neighbor last moved, or none before their first move.
+pub fn Courtyard.latest_turn_of(self, neighbor: Neighbor) -> Size? {
+  @moves.find_last_where(move => move.by == neighbor)
+}
+
 // The garments that a neighbor has yet to peg up.
 pub fn Courtyard.basket(self, owner: Neighbor) -> List<Kind> {
   Kind.all.filter(kind => not @moves.any(move => move.deed == :pegged(Garment { owner, kind })))

@@ -73,20 +73,36 @@ fn main() -> u8 {
 fn play_game(seed: Int) {
   var input = io.stdin(), rng = random.new(seed)
   var game = Game.new(rng.choice(possible_sweethearts()) else panic("there are nine deals"))
-  Console.print("NOTES ON THE CLOTHESLINE\n\n{commands.help}")
+  Console.print("NOTES ON THE CLOTHESLINE\n")
   while not game.courtyard.is_over() {
     if game.courtyard.mover() == you {
+      catch_up(you, game)
       take_your_turn(edit game, edit input)
+      Console.print(narration.account(you, game, game.courtyard.moves.size - 1))
     } else {
       take_computer_turn(edit game, edit rng)
     }
-
-    Console.print(narration.latest_turn(you, game))
   }
 
+  catch_up(you, game)
   Console.print("\n=== Dusk: who loves whom? ===")
   Console.print(clues(you, evidence_for(you, game)))
   Console.print(finale(you, game, collect_guesses(game, edit input)))
+}
+
+// Tells you the moves since your own last one. On your first turn, the rules come before them.
+fn catch_up(reader: Neighbor, game: Game) {
+  var first_untold = 0
+  if game.courtyard.latest_turn_of(reader) is some(turn) {
+    first_untold = turn + 1
+  } else {
+    Console.print(commands.help(reader))
+    if not game.courtyard.moves.is_empty() { Console.print("") }
+  }
+
+  for turn in first_untold..game.courtyard.moves.size {
+    Console.print(narration.account(reader, game, turn))
+  }
 }
 
 fn take_your_turn(edit game: Game, edit input: io.Reader) {
@@ -122,7 +138,7 @@ fn handle_aside(aside: commands.Aside, game: Game) {
     :look if game.courtyard.is_over() => Console.print(narration.situation_at_dusk(you, game))
     :look => Console.print(narration.situation(you, game))
     :clues => Console.print(clues(you, evidence_for(you, game)))
-    :help => Console.print(commands.help)
+    :help => Console.print(commands.help(you))
     :quit => fail Quit {}
   }
 }
@@ -170,14 +186,14 @@ fn ask_for_guess(rival: Neighbor, game: Game, edit input: io.Reader) -> Neighbor
   // Your guess is the name that you typed last, and never a word that's free on your turn.
   claim if succeeds {
     last ask returned line
-      and commands.parse_neighbor(line) == result
+      and commands.parse_neighbor(line, you) == result
       and not is_free_on_a_turn(line)
   }
 
   choices = rival.rivals().map(other => if other == you { "me" } else { other.title }).join(", ")
   loop {
     line = ask("Who does {rival.title} love? ({choices})", edit input)
-    if commands.parse_neighbor(line) is some(named) and named != rival { return named }
+    if commands.parse_neighbor(line, you) is some(named) and named != rival { return named }
     aside = commands.parse_aside(line) else {
       Console.print("Type one of those three.")
       continue

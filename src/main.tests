@@ -91,7 +91,7 @@ test "clues and c open the notebook at dusk, and c says how to name Cleo" with s
       {about_cleo}
       {notebook}
       {about_cleo}
-      {commands.help}
+      {commands.help(:ada)}
       {about_cleo}
       {about_dov}
       {notebook}
@@ -144,7 +144,7 @@ test "a move is no answer at dusk, and you can still quit" with scenarios {
       {view}
       {about_bruno}
       {about_cleo}
-      {commands.help}
+      {commands.help(:ada)}
       {about_cleo}
       You close your shutters, and everyone keeps their secrets.
       (To play this deal again: --seed 5)
@@ -209,7 +209,7 @@ fn Script.add_your_turn(edit self, edit game: Game, edit whim: Rng) {
   asides: List<(Text, Text)> = [
     ("clues", clues(:ada, evidence_for(:ada, game))),
     ("look", narration.situation(:ada, game)),
-    ("help", commands.help),
+    ("help", commands.help(:ada)),
     ("haul 4", commands.Mistake.bad_distance.advice),
     ("dance", commands.Mistake.unknown_word.advice),
   ]
@@ -251,8 +251,8 @@ fn non_answers(rival: Neighbor, game: Game) -> List<(Text, Text)> {
     ("c", notebook + hint),
     ("look", narration.situation_at_dusk(:ada, game)),
     ("l", narration.situation_at_dusk(:ada, game)),
-    ("help", commands.help),
-    ("?", commands.help),
+    ("help", commands.help(:ada)),
+    ("?", commands.help(:ada)),
   ]
   asides + mistakes.map(line => (line, "Type one of those three."))
 }
@@ -287,7 +287,7 @@ fn Script.add_guesses(edit self, game: Game, edit whim: Rng) -> Guesses {
 fn random_script(seed: Int) -> Script {
   var rng = random.new(seed), whim = random.stream(seed, 1), script = Script {}
   var game = Game.new(possible_sweethearts()[rng.below(9)])
-  script.print("NOTES ON THE CLOTHESLINE\n\n{commands.help}")
+  script.print("NOTES ON THE CLOTHESLINE\n\n{commands.help(:ada)}")
   for turn in 0..48 {
     if turn % 4 == 0 {
       script.add_your_turn(edit game, edit whim)
@@ -295,7 +295,7 @@ fn random_script(seed: Int) -> Script {
       game.play(computer.choose_action(game, edit rng))
     }
 
-    script.print(narration.latest_turn(:ada, game))
+    script.print(narration.account(:ada, game, turn))
   }
 
   script.print("\n=== Dusk: who loves whom? ===")

@@ -27,16 +27,15 @@ fn signed(distance: Int) -> Text {
   if distance > 0 { "+{distance}" } else { "{distance}" }
 }
 
-// The latest move, and whatever you alone learned from it.
-pub fn latest_turn(you: Neighbor, game: Game) -> Text {
-  require not game.courtyard.moves.is_empty()
+// The move on that turn, and whatever you alone learned from it.
+pub fn account(you: Neighbor, game: Game, turn: Size) -> Text {
+  require turn < game.courtyard.moves.size
 
-  latest_turn_from(you, evidence_for(you, game), game.notes_from(you))
+  account_from(you, evidence_for(you, game), game.notes_from(you), turn)
 }
 
-fn latest_turn_from(you: Neighbor, evidence: Evidence, your_notes: [Note]) -> Text {
+fn account_from(you: Neighbor, evidence: Evidence, your_notes: [Note], turn: Size) -> Text {
   moves = evidence.courtyard.moves
-  turn = moves.size - 1
   var lines = as_everyone_saw(moves[turn], you)
   if evidence.finding_on(turn) is some(finding) { lines.push("  * {discovery(finding, you)}") }
 
@@ -122,5 +121,7 @@ pub proof fn narration_keeps_secrets(you: Neighbor, one: Game, other: Game) {
   require look_alike(you, one, other)
   claim situation(you, one) == situation(you, other)
   claim situation_at_dusk(you, one) == situation_at_dusk(you, other)
-  claim one.courtyard.moves.is_empty() or latest_turn(you, one) == latest_turn(you, other)
+  claim every turn in 0..one.courtyard.moves.size {
+    account(you, one, turn) == account(you, other, turn)
+  }
 }

@@ -2,6 +2,10 @@ import random
 import ./game { Action }
 import ./sample_games { game_after, random_action, twin_games }
 
+fn latest_turn(you: Neighbor, game: Game) -> Text {
+  account(you, game, game.courtyard.moves.size - 1)
+}
+
 test "a haul lists what stops at the windows, and tells you of your own delivery" {
   expect latest_turn(:ada, game_after([:peg_note, :peg_note, :haul(3)])) == """
     Cleo hauls +3.
@@ -187,4 +191,11 @@ test "the situation is the reader's own" {
     """)
   expect situation(:cleo, game).ends_with("Dov. Delivered: 0. Left to peg: 6 garments, 3 notes.")
   expect situation_at_dusk(:bruno, game).ends_with("\nYou love Cleo. Delivered: 1.")
+}
+
+test "a move that's told late reads as it did when it was made" (you: Neighbor, seed: u32) {
+  games = twin_games(you, seed).map(((one, _)) => one)
+  for turn, game in games {
+    expect account(you, games[games.size - 1], turn) == latest_turn(you, game)
+  }
 }
