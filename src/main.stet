@@ -9,15 +9,17 @@ import ./evidence { evidence_for }
 import ./finale { finale }
 import ./game { Game }
 import ./narration
-import ./neighbors { Neighbor, Sweethearts, possible_sweethearts, you }
+import ./neighbors { Neighbor, Sweethearts, possible_sweethearts }
+import ./players { Players, only_ada }
 import ./scoring { Guesses }
 
 // Notes on the Clothesline: get your love notes to the right window, and don't be found out.
 data Options {
-  seed: Int?,  // the same seed and the same moves give the same game
+  seed: Int?,                   // the same seed and the same moves give the same game
+  players: Players = only_ada,  // the neighbors that people play, as in ada,cleo
 }
 
-Options is cli.Cli
+Options is cli.Cli { players as "--players NAMES" }
 
 // You typed quit, or the input ended.
 type Quit {}
@@ -30,28 +32,31 @@ claim before Game.new(dealt) {
     and drawn == dealt
 }
 
-// Your moves are the ones that you typed. A computer's come from `choose_action`, which uses no
-// secrets.
+// A person's moves are the ones that were typed. A computer's come from `choose_action`, which uses
+// no secrets.
 claim before Game.play(game, action) {
-  if game.courtyard.mover() == you {
-    last ask_for_command returned command and command == :act(action)
-  } else {
-    last computer.choose_action(seen, _) returned chosen and seen == game and chosen == action
-  }
+  last cli.read<Options>(_, _, _, _, _) returned options
+    and if options.players.has(game.courtyard.mover()) {
+      last ask_for_command returned command and command == :act(action)
+    } else {
+      last computer.choose_action(seen, _) returned chosen and seen == game and chosen == action
+    }
 }
 
 // Your notebook is never written from anyone else's searches.
-claim before clues(reader, evidence) {
-  every finding in evidence.findings { finding.by == reader }
+claim before clues(you, evidence) {
+  every finding in evidence.findings { finding.by == you }
 }
 
 // Each computer's guesses in the finale are those of `computer.guess`, which uses no secrets.
 claim before finale(_, game, guesses) {
-  every guesser in Neighbor.all { are_deduced(guesses, guesser, guesser.rivals(), game) }
+  last cli.read<Options>(_, _, _, _, _) returned options and every guesser in Neighbor.all {
+    options.players.has(guesser) or are_deduced(guesses, guesser, guesser.rivals_clockwise(), game)
+  }
 }
 
 spec fn are_deduced(guesses: Guesses, guesser: Neighbor, rivals: [Neighbor], game: Game) -> Bool {
-  guesser == you or every rival in rivals {
+  every rival in rivals {
     guesses.get(guesser, rival) == computer.guess(guesser, rival, game)
   }
 }
@@ -59,53 +64,52 @@ spec fn are_deduced(guesses: Guesses, guesser: Neighbor, rivals: [Neighbor], gam
 fn main() -> u8 {
   options = cli.read<Options>("clothesline") catch e { return cli.report(e) }
   seed = options.seed else Random.below(1_000_000)
-  play_game(seed) catch e {
+  play_game(seed, options.players) catch e {
     match e {
       Quit(_) => Console.print("You close your shutters, and everyone keeps their secrets.")
       io.Error(problem) => return io.report(1, "clothesline: {problem}")
     }
   }
 
-  Console.print("(To play this deal again: --seed {seed})")
+  seats = if options.players == only_ada { "" } else { " --players {options.players}" }
+  Console.print("(To play this deal again: --seed {seed}{seats})")
   0
 }
 
-fn play_game(seed: Int) {
+fn play_game(seed: Int, players: Players) {
   var input = io.stdin(), rng = random.new(seed)
   var game = Game.new(rng.choice(possible_sweethearts()) else panic("there are nine deals"))
   Console.print("NOTES ON THE CLOTHESLINE\n")
   while not game.courtyard.is_over() {
-    if game.courtyard.mover() == you {
-      catch_up(you, game)
-      take_your_turn(edit game, edit input)
-      Console.print(narration.account(you, game, game.courtyard.moves.size - 1))
+    mover = game.courtyard.mover()
+    if players.has(mover) {
+      catch_up(mover, game)
+      take_your_turn(mover, edit game, edit input)
+      Console.print(narration.account(mover, game, game.courtyard.moves.size - 1))
     } else {
       take_computer_turn(edit game, edit rng)
     }
   }
 
-  catch_up(you, game)
-  Console.print("\n=== Dusk: who loves whom? ===")
-  Console.print(clues(you, evidence_for(you, game)))
-  Console.print(finale(you, game, collect_guesses(game, edit input)))
+  Console.print(finale(players.lone(), game, collect_guesses(players, game, edit input)))
 }
 
 // Tells you the moves since your own last one. On your first turn, the rules come before them.
-fn catch_up(reader: Neighbor, game: Game) {
+fn catch_up(you: Neighbor, game: Game) {
   var first_untold = 0
-  if game.courtyard.latest_turn_of(reader) is some(turn) {
+  if game.courtyard.latest_turn_of(you) is some(turn) {
     first_untold = turn + 1
   } else {
-    Console.print(commands.help(reader))
+    Console.print(commands.help(you))
     if not game.courtyard.moves.is_empty() { Console.print("") }
   }
 
   for turn in first_untold..game.courtyard.moves.size {
-    Console.print(narration.account(reader, game, turn))
+    Console.print(narration.account(you, game, turn))
   }
 }
 
-fn take_your_turn(edit game: Game, edit input: io.Reader) {
+fn take_your_turn(you: Neighbor, edit game: Game, edit input: io.Reader) {
   require game.courtyard.mover() == you
 
   // However many mistakes come first, your turn only ends with one move that was allowed.
@@ -128,12 +132,12 @@ fn take_your_turn(edit game: Game, edit input: io.Reader) {
 
         return
       }
-      :aside(aside) => handle_aside(aside, game)
+      :aside(aside) => handle_aside(you, aside, game)
     }
   }
 }
 
-fn handle_aside(aside: commands.Aside, game: Game) {
+fn handle_aside(you: Neighbor, aside: commands.Aside, game: Game) {
   match aside {
     :look if game.courtyard.is_over() => Console.print(narration.situation_at_dusk(you, game))
     :look => Console.print(narration.situation(you, game))
@@ -148,19 +152,31 @@ fn take_computer_turn(edit game: Game, edit rng: Rng) {
   game.play(action) catch _ { panic("a computer only chooses legal moves") }
 }
 
-fn collect_guesses(game: Game, edit input: io.Reader) -> Guesses {
+fn collect_guesses(players: Players, game: Game, edit input: io.Reader) -> Guesses {
   claim if succeeds {
-    every guesser in Neighbor.all { are_deduced(result, guesser, guesser.rivals(), game) }
+    every guesser in Neighbor.all {
+      players.has(guesser) or are_deduced(result, guesser, guesser.rivals_clockwise(), game)
+    }
   }
 
   var guesses = Guesses.new()
   for done, guesser in Neighbor.all {
-    for at, rival in guesser.rivals() {
-      invariant every one in Neighbor.all[..done] { are_deduced(guesses, one, one.rivals(), game) }
-      invariant are_deduced(guesses, guesser, guesser.rivals()[..at], game)
+    is_person = players.has(guesser)
+    if is_person {
+      catch_up(guesser, game)
+      Console.print("\n=== Dusk: who loves whom? ===")
+      Console.print(clues(guesser, evidence_for(guesser, game)))
+    }
 
-      named = if guesser == you {
-        ask_for_guess(rival, game, edit input)
+    for at, rival in guesser.rivals_clockwise() {
+      invariant every one in Neighbor.all[..done] {
+        players.has(one) or are_deduced(guesses, one, one.rivals_clockwise(), game)
+      }
+
+      invariant is_person or are_deduced(guesses, guesser, guesser.rivals_clockwise()[..at], game)
+
+      named = if is_person {
+        ask_for_guess(guesser, rival, game, edit input)
       } else {
         computer.guess(guesser, rival, game)
       }
@@ -182,7 +198,7 @@ fn ask_for_command(edit input: io.Reader) -> commands.Command {
   }
 }
 
-fn ask_for_guess(rival: Neighbor, game: Game, edit input: io.Reader) -> Neighbor {
+fn ask_for_guess(you: Neighbor, rival: Neighbor, game: Game, edit input: io.Reader) -> Neighbor {
   // Your guess is the name that you typed last, and never a word that's free on your turn.
   claim if succeeds {
     last ask returned line
@@ -190,7 +206,10 @@ fn ask_for_guess(rival: Neighbor, game: Game, edit input: io.Reader) -> Neighbor
       and not is_free_on_a_turn(line)
   }
 
-  choices = rival.rivals().map(other => if other == you { "me" } else { other.title }).join(", ")
+  choices = you.clockwise()
+    .filter(other => other != rival)
+    .map(other => if other == you { "me" } else { other.title })
+    .join(", ")
   loop {
     line = ask("Who does {rival.title} love? ({choices})", edit input)
     if commands.parse_neighbor(line, you) is some(named) and named != rival { return named }
@@ -199,8 +218,8 @@ fn ask_for_guess(rival: Neighbor, game: Game, edit input: io.Reader) -> Neighbor
       continue
     }
 
-    handle_aside(aside, game)
-    if commands.is_cleos_initial(line) and rival != :cleo {
+    handle_aside(you, aside, game)
+    if commands.is_cleos_initial(line) and rival != :cleo and you != :cleo {
       Console.print("To name Cleo, type her name in full.")
     }
   }

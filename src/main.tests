@@ -204,12 +204,12 @@ table typed(action: Action) -> Text {
 }
 
 // Tries random moves until one is allowed, with free commands and typing mistakes among them.
-fn Script.add_your_turn(edit self, edit game: Game, edit whim: Rng) {
-  @print(narration.situation(:ada, game))
+fn Script.add_your_turn(edit self, you: Neighbor, edit game: Game, edit whim: Rng) {
+  @print(narration.situation(you, game))
   asides: List<(Text, Text)> = [
-    ("clues", clues(:ada, evidence_for(:ada, game))),
-    ("look", narration.situation(:ada, game)),
-    ("help", commands.help(:ada)),
+    ("clues", clues(you, evidence_for(you, game))),
+    ("look", narration.situation(you, game)),
+    ("help", commands.help(you)),
     ("haul 4", commands.Mistake.bad_distance.advice),
     ("dance", commands.Mistake.unknown_word.advice),
   ]
@@ -242,78 +242,114 @@ fn typed_loosely(word: Str, edit whim: Rng) -> Text {
 }
 
 // Lines that don't answer whom the rival loves, and what each prints.
-fn non_answers(rival: Neighbor, game: Game) -> List<(Text, Text)> {
-  notebook = clues(:ada, evidence_for(:ada, game))
-  hint = if rival == :cleo { "" } else { "\n{cleo_hint}" }
+fn non_answers(you: Neighbor, rival: Neighbor, game: Game) -> List<(Text, Text)> {
+  notebook = clues(you, evidence_for(you, game))
+  hint = if rival == :cleo or you == :cleo { "" } else { "\n{cleo_hint}" }
   mistakes: List<Text> = [rival.name, "", "s", "haul 1", "c c"]
   asides: List<(Text, Text)> = [
     ("clues", notebook),
     ("c", notebook + hint),
-    ("look", narration.situation_at_dusk(:ada, game)),
-    ("l", narration.situation_at_dusk(:ada, game)),
-    ("help", commands.help(:ada)),
-    ("?", commands.help(:ada)),
+    ("look", narration.situation_at_dusk(you, game)),
+    ("l", narration.situation_at_dusk(you, game)),
+    ("help", commands.help(you)),
+    ("?", commands.help(you)),
   ]
   asides + mistakes.map(line => (line, "Type one of those three."))
 }
 
-fn Script.add_guesses(edit self, game: Game, edit whim: Rng) -> Guesses {
-  questions: List<(Neighbor, Text)> = [
-    (:bruno, about_bruno),
-    (:cleo, about_cleo),
-    (:dov, about_dov),
-  ]
-  var guesses = Guesses.new()
-  for (neighbor, question) in questions {
-    var delays = non_answers(neighbor, game)
+fn Script.add_your_guesses(
+  edit self,
+  you: Neighbor,
+  game: Game,
+  edit guesses: Guesses,
+  edit whim: Rng,
+) {
+  @print("\n=== Dusk: who loves whom? ===")
+  @print(clues(you, evidence_for(you, game)))
+  rivals = [1, 2, 3].map(step => Neighbor.all[(Int(you) + step) % 4])
+  for rival in rivals {
+    others = rivals.filter(other => other != rival)
+    question = "Who does {rival.title} love? (me, {others[0].title}, {others[1].title})"
+    var delays = non_answers(you, rival, game)
     whim.shuffle(edit delays)
     for (word, reply) in delays.first_items(whim.below(delays.size + 1)) {
       @answer(question, typed_loosely(word, edit whim))
       @print(reply)
     }
 
-    named = neighbor.rivals()[whim.below(3)]
-    @answer(question, typed_loosely(named.name, edit whim))
-    guesses.record(:ada, neighbor, named)
-    for rival in neighbor.rivals() {
-      guesses.record(neighbor, rival, computer.guess(neighbor, rival, game))
-    }
+    named = rival.rivals()[whim.below(3)]
+    name = if named == you and whim.chance(0.5) { "me" } else { named.name }
+    @answer(question, typed_loosely(name, edit whim))
+    guesses.record(you, rival, named)
   }
-
-  guesses
 }
 
-// The seed's first draw is the deal, and the rest are the computers' luck.
-fn random_script(seed: Int) -> Script {
+// The seed's first draw is the deal, and the rest are the computers' luck. The people are in turn
+// order, and each has a pile of what they have yet to be told, written as each move is made.
+fn random_script(seed: Int, people: [Neighbor]) -> Script {
   var rng = random.new(seed), whim = random.stream(seed, 1), script = Script {}
-  var game = Game.new(possible_sweethearts()[rng.below(9)])
-  script.print("NOTES ON THE CLOTHESLINE\n\n{commands.help(:ada)}")
+  var game = Game.new(possible_sweethearts()[rng.below(9)]), guesses = Guesses.new()
+  var untold = Neighbor.all.map(you => commands.help(you) + if you == :ada { "\n" } else { "\n\n" })
+  script.print("NOTES ON THE CLOTHESLINE\n")
   for turn in 0..48 {
-    if turn % 4 == 0 {
-      script.add_your_turn(edit game, edit whim)
+    mover = Neighbor.all[turn % 4]
+    if people.has(mover) {
+      script.output.add(replace(edit untold[Int(mover)], ""))
+      script.add_your_turn(mover, edit game, edit whim)
+      script.print(narration.account(mover, game, turn))
     } else {
       game.play(computer.choose_action(game, edit rng))
     }
 
-    script.print(narration.account(:ada, game, turn))
+    for rival in mover.rivals() {
+      untold[Int(rival)].add("{narration.account(rival, game, turn)}\n")
+    }
   }
 
-  script.print("\n=== Dusk: who loves whom? ===")
-  script.print(clues(:ada, evidence_for(:ada, game)))
-  guesses = script.add_guesses(game, edit whim)
-  script.print(finale(:ada, game, guesses))
-  script.print("(To play this deal again: --seed {seed})")
+  for guesser in Neighbor.all {
+    if people.has(guesser) {
+      script.output.add(untold[Int(guesser)])
+      script.add_your_guesses(guesser, game, edit guesses, edit whim)
+    } else {
+      for rival in guesser.rivals() {
+        guesses.record(guesser, rival, computer.guess(guesser, rival, game))
+      }
+    }
+  }
+
+  script.print(finale(people[0], game, guesses))
+  seats = if people == [:ada] { "" } else { " --players {option_for(people)}" }
+  script.print("(To play this deal again: --seed {seed}{seats})")
   script
+}
+
+fn option_for(people: [Neighbor]) -> Text { people.map(person => person.name).join(",") }
+
+fn expect_script(arguments: Str, script: Script) {
+  with_program(() => {
+    outcome = run_command(arguments, input: script.input)
+    expect outcome.exit_code == 0 and outcome.stderr == ""
+    expect outcome.stdout == script.output
+  })
 }
 
 test "whole games print just what a plain script of them does" with scenarios {
   set_time_limit(120s)
   seed = each(0..27)
-  script = random_script(seed)
+  expect_script("--seed {seed}", random_script(seed, [:ada]))
+}
+
+test "so do one person's games from any window" with scenarios {
+  set_time_limit(120s)
+  (you, seed) = (each(Neighbor.all), each(0..5))
+  expect_script("--seed {seed} --players {you.title}", random_script(seed, [you]))
+}
+
+test "a bad list of players is an error that names the option" with scenarios {
+  list = each("''", "ada,", "ada,zed", "ada,cleo,Ada", "")
   with_program(() => {
-    outcome = run_command("--seed {seed}", input: script.input)
-    expect outcome.exit_code == 0 and outcome.stderr == ""
-    expect outcome.stdout == script.output
+    outcome = run_command("--seed 7 --players {list}")
+    expect outcome.exit_code == 2 and outcome.stdout == "" and outcome.stderr.contains("--players")
   })
 }
 

@@ -8,9 +8,6 @@ pub table Neighbor | title: Str {
   dov              | "Dov"
 }
 
-// The person at the keyboard. The other three are computers.
-pub const you = Neighbor.ada
-
 pub fn Neighbor.rivals(self) -> List<Neighbor> { Neighbor.all.filter(other => other != self) }
 
 // All four, starting with this one. Every list that a person reads is in this order.
