@@ -74,6 +74,10 @@ fn parse_haul(word: Str) -> Haul {
 
 pub fn is_cleos_initial(line: Str) -> Bool { line.trim().equals_no_case_ascii("c") }
 
+pub fn is_full_name(line: Str, neighbor: Neighbor) -> Bool {
+  line.trim().equals_no_case_ascii(neighbor.name)
+}
+
 // Reads a name, "me", or an initial that isn't short for an aside.
 pub fn parse_neighbor(line: Str, you: Neighbor) -> Neighbor? {
   if parse_aside(line) is not none { return none }

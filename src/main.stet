@@ -65,6 +65,8 @@ fn main() -> u8 {
   options = cli.read<Options>("clothesline") catch e { return cli.report(e) }
   seed = options.seed else Random.below(1_000_000)
   play_game(seed, options.players) catch e {
+    // However the game broke off, somebody's turn may be on the screen.
+    if options.players.are_several() { wipe_screen() }
     match e {
       Quit(_) => Console.print("You close your shutters, and everyone keeps their secrets.")
       io.Error(problem) => return io.report(1, "clothesline: {problem}")
@@ -83,9 +85,10 @@ fn play_game(seed: Int, players: Players) {
   while not game.courtyard.is_over() {
     mover = game.courtyard.mover()
     if players.has(mover) {
-      catch_up(mover, game)
+      begin_turn(mover, players, game, edit input)
       take_your_turn(mover, edit game, edit input)
       Console.print(narration.account(mover, game, game.courtyard.moves.size - 1))
+      end_turn(players, edit input)
     } else {
       take_computer_turn(edit game, edit rng)
     }
@@ -93,6 +96,30 @@ fn play_game(seed: Int, players: Players) {
 
   Console.print(finale(players.lone(), game, collect_guesses(players, game, edit input)))
 }
+
+fn begin_turn(you: Neighbor, players: Players, game: Game, edit input: io.Reader) {
+  if players.are_several() { hand_over(you, edit input) }
+  catch_up(you, game)
+}
+
+fn end_turn(players: Players, edit input: io.Reader) {
+  if players.are_several() {
+    _ = ask_between_turns("Press Enter to hide your turn.", edit input)
+    wipe_screen()
+  }
+}
+
+// Only the full name goes on, so that a stray key shows nothing.
+fn hand_over(you: Neighbor, edit input: io.Reader) {
+  prompt = "Pass the keyboard to {you.title}. {you.title}, type your name."
+  loop {
+    line = ask_between_turns(prompt, edit input)
+    if commands.is_full_name(line, you) { return }
+  }
+}
+
+// Moves the cursor to the top, and clears the screen and then its scrollback.
+fn wipe_screen() { Console.print("\u{1b}[H\u{1b}[2J\u{1b}[3J") }
 
 // Tells you the moves since your own last one. On your first turn, the rules come before them.
 fn catch_up(you: Neighbor, game: Game) {
@@ -163,7 +190,7 @@ fn collect_guesses(players: Players, game: Game, edit input: io.Reader) -> Guess
   for done, guesser in Neighbor.all {
     is_person = players.has(guesser)
     if is_person {
-      catch_up(guesser, game)
+      begin_turn(guesser, players, game, edit input)
       Console.print("\n=== Dusk: who loves whom? ===")
       Console.print(clues(guesser, evidence_for(guesser, game)))
     }
@@ -183,6 +210,8 @@ fn collect_guesses(players: Players, game: Game, edit input: io.Reader) -> Guess
 
       guesses.record(guesser, rival, named)
     }
+
+    if is_person { end_turn(players, edit input) }
   }
 
   guesses
@@ -228,6 +257,13 @@ fn ask_for_guess(you: Neighbor, rival: Neighbor, game: Game, edit input: io.Read
 spec fn is_free_on_a_turn(line: Str) -> Bool {
   command = commands.parse_command(line) catch _ { return false }
   command is not :act(_)
+}
+
+// Of the free words, only quit works here.
+fn ask_between_turns(prompt: Str, edit input: io.Reader) -> Text {
+  line = ask(prompt, edit input)
+  if commands.parse_aside(line) == :quit { fail Quit {} }
+  line
 }
 
 fn ask(question: Str, edit input: io.Reader) -> Text {

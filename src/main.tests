@@ -284,19 +284,47 @@ fn Script.add_your_guesses(
   }
 }
 
+const hide = "Press Enter to hide your turn."
+const wipe = "\u{1b}[H\u{1b}[2J\u{1b}[3J"
+
+fn handover(you: Neighbor) -> Text {
+  "Pass the keyboard to {you.title}. {you.title}, type your name."
+}
+
+// A line that would mean something at another prompt, or is nearly your name.
+fn stray_line(you: Neighbor, edit whim: Rng) -> Text {
+  words: List<Text> = ["", "look", "clues", "help", "me", "note", "haul 1", "quit now"]
+  near_misses: List<Text> = [you.name.first_bytes(1), you.name.first_bytes(2), "{you.name} x"]
+  lines = words + near_misses + you.rivals().map(rival => "{rival.name}")
+  lines[whim.below(lines.size)]
+}
+
+fn Script.add_handover(edit self, you: Neighbor, edit whim: Rng) {
+  while whim.chance(0.4) { @answer(handover(you), stray_line(you, edit whim)) }
+  @answer(handover(you), typed_loosely(you.name, edit whim))
+}
+
+fn Script.add_hiding(edit self, edit whim: Rng) {
+  @answer(hide, stray_line(:ada, edit whim))
+  @print(wipe)
+}
+
 // The seed's first draw is the deal, and the rest are the computers' luck. The people are in turn
 // order, and each has a pile of what they have yet to be told, written as each move is made.
 fn random_script(seed: Int, people: [Neighbor]) -> Script {
   var rng = random.new(seed), whim = random.stream(seed, 1), script = Script {}
   var game = Game.new(possible_sweethearts()[rng.below(9)]), guesses = Guesses.new()
   var untold = Neighbor.all.map(you => commands.help(you) + if you == :ada { "\n" } else { "\n\n" })
+  are_several = people.size > 1
   script.print("NOTES ON THE CLOTHESLINE\n")
   for turn in 0..48 {
     mover = Neighbor.all[turn % 4]
     if people.has(mover) {
+      if are_several { script.add_handover(mover, edit whim) }
       script.output.add(replace(edit untold[Int(mover)], ""))
       script.add_your_turn(mover, edit game, edit whim)
       script.print(narration.account(mover, game, turn))
+      if are_several { script.add_hiding(edit whim) }
     } else {
       game.play(computer.choose_action(game, edit rng))
     }
@@ -308,8 +336,10 @@ fn random_script(seed: Int, people: [Neighbor]) -> Script {
 
   for guesser in Neighbor.all {
     if people.has(guesser) {
+      if are_several { script.add_handover(guesser, edit whim) }
       script.output.add(untold[Int(guesser)])
       script.add_your_guesses(guesser, game, edit guesses, edit whim)
+      if are_several { script.add_hiding(edit whim) }
     } else {
       for rival in guesser.rivals() {
         guesses.record(guesser, rival, computer.guess(guesser, rival, game))
@@ -317,7 +347,7 @@ fn random_script(seed: Int, people: [Neighbor]) -> Script {
     }
   }
 
-  script.print(finale(people[0], game, guesses))
+  script.print(finale(if are_several { none } else { people[0] }, game, guesses))
   seats = if people == [:ada] { "" } else { " --players {option_for(people)}" }
   script.print("(To play this deal again: --seed {seed}{seats})")
   script
@@ -343,6 +373,65 @@ test "so do one person's games from any window" with scenarios {
   set_time_limit(120s)
   (you, seed) = (each(Neighbor.all), each(0..5))
   expect_script("--seed {seed} --players {you.title}", random_script(seed, [you]))
+}
+
+// The eleven ways to seat two or more people.
+fn groups() -> List<List<Neighbor>> {
+  List
+    .filled_by(16, seats => Neighbor.all.filter(neighbor => ((seats >> Int(neighbor)) & 1) == 1))
+    .filter(people => people.size > 1)
+}
+
+test "and so do the games of any group, with each turn between a name and a wipe" with scenarios {
+  set_time_limit(120s)
+  group = each(0..11)
+  (people, seed) = (groups()[group], 2 * group + each(0..2))
+  expect_script(
+    "--seed {seed} --players {option_for(people.reversed())}",
+    random_script(seed, people),
+  )
+}
+
+test "with several people, leaving at any prompt wipes the screen first" with scenarios {
+  set_time_limit(120s)
+  turns = "bruno\n1\n\ndov\n1\n\n".repeat(12)
+  last_turn = turns + "bruno\nme\nme\nme\n\ndov\nme\nme\nme\n"
+  stops: List<(Text, Text)> = [
+    ("", handover(:bruno)),
+    ("bruno\n", your_move),
+    ("bruno\nnote\n", hide),
+    ("bruno\nnote\n\n", handover(:dov)),
+    (turns, handover(:bruno)),
+    (turns + "bruno\nme\n", "Who does Dov love? (me, Cleo, Ada)"),
+    (last_turn, hide),
+  ]
+  (input, prompt) = stops[each(0..stops.size)]
+  leaving = each("", " QUIT \nbruno\n\n")
+  with_program(() => {
+    outcome = run_command("--seed 7 --players bruno,dov", input: input + leaving)
+    expect outcome.exit_code == 0 and outcome.stderr == ""
+    expect outcome.stdout.ends_with("""
+      {prompt}
+      {wipe}
+      You close your shutters, and everyone keeps their secrets.
+      (To play this deal again: --seed 7 --players bruno,dov)
+
+      """)
+  })
+}
+
+test "a turn isn't shown until its name is typed, or wiped until Enter" with scenarios {
+  with_program(() => {
+    process = start_command("--seed 7 --players cleo,dov")
+    opening = "NOTES ON THE CLOTHESLINE\n\n{handover(:cleo)}\n"
+    expect becomes_true(1s, () => process.stdout() == opening)
+    process.type_text("cleo\nnote\n")
+    expect becomes_true(1s, () => process.stdout().ends_with("You peg up a shirt.\n{hide}\n"))
+    process.type_text("\n")
+    expect becomes_true(1s, () => process.stdout().ends_with("{hide}\n{wipe}\n{handover(:dov)}\n"))
+    process.close_input()
+    expect process.wait_for_exit(1s) == 0
+  })
 }
 
 test "a bad list of players is an error that names the option" with scenarios {

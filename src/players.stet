@@ -13,6 +13,8 @@ pub fn Players.lone(self) -> Neighbor? {
   if @people is [person] { person } else { none }
 }
 
+pub fn Players.are_several(self) -> Bool { @lone() is none }
+
 pub Players is Shown {
   fn text(self) -> Text { @people.map(person => person.name).join(",") }
 }
