@@ -1,4 +1,6 @@
 // These tests run the real main on a simulated machine.
+import codec
+import sha256
 import server/scenarios { becomes_true, run_command, start_command }
 import ./game { Action }
 import ./sample_games { random_action }
@@ -7,11 +9,13 @@ fn with_program(scene: fn()) { scenarios.run(main, autostart: false, scene) }
 
 const twelve_moves: Text = "note\n" + "haul 1\n".repeat(11)
 
-fn transcript(input: Str, seed: Int = 7) -> Text {
-  outcome = run_command("--seed {seed}", input: input)
+fn printed(arguments: Str, input: Str) -> Text {
+  outcome = run_command(arguments, input: input)
   expect outcome.exit_code == 0 and outcome.stderr == ""
   outcome.stdout
 }
+
+fn transcript(input: Str, seed: Int = 7) -> Text { printed("--seed {seed}", input) }
 
 fn ending(input: Str, seed: Int = 7) -> Text {
   output = transcript(input, seed)
@@ -449,5 +453,218 @@ test "a game with no seed gets a new one, which plays it again" with scenarios {
     seed = output.cut_text("--seed ").1?.trim_suffix(")\n") else panic("no seed was printed")
     expect run_command("--seed {seed}", input: input).stdout == output
     expect run_command("", input: input).stdout != output
+  })
+}
+
+// The games from the ticket "Let up to four people play at one keyboard". The longest transcripts
+// are given by their SHA-256.
+fn digest(text: Str) -> Text { codec.hex(sha256.sha256(text)) }
+
+test "Ada alone plays the game that there has always been" with scenarios {
+  input = "note\n3\nsearch\ndecoy\n" + "1\n".repeat(12) + "me\nBruno\nCleo\n"
+  with_program(() => {
+    output = printed("--seed 7 --players Ada", input)
+    expect output == transcript(input)
+    expect digest(output) == "6fb7e19c69fbb65ed13ca24a8ed9ef3460a7a8d5329138382b25c9d80ed51136"
+  })
+}
+
+test "Cleo alone needs no handover, and hears of the moves before hers" with scenarios {
+  expected = """
+    NOTES ON THE CLOTHESLINE
+
+    {commands.help(:cleo)}
+
+    Ada pegs up a shirt.
+    Bruno pegs up a shirt.
+
+    === Round 1 of 12 ===
+                   [ Ada ]                      [ Bruno ]
+       .----+---->----+---->----+---->----+---->----+---->----+----.
+                   A:shirt                       B:shirt
+      (O)                                                         (O)
+
+       '----+----<----+----<----+----<----+----<----+----<----+----'
+                   [ Dov ]                       [ YOU ]
+    You love Ada. Delivered: 0. Left to peg: 6 garments, 3 notes.
+    Your move? (note, decoy, haul N, search)
+    Where they have hauled their own laundry (and in which round):
+      Dov
+        to you:   nothing
+        to Ada:   nothing
+        to Bruno: nothing
+      Ada
+        to you:   nothing
+        to Dov:   nothing
+        to Bruno: nothing
+      Bruno
+        to you:   nothing
+        to Dov:   nothing
+        to Ada:   nothing
+    You haven't searched anything.
+    Your move? (note, decoy, haul N, search)
+    Nothing hangs outside your window.
+    Your move? (note, decoy, haul N, search)
+    {commands.help(:cleo)}
+    Your move? (note, decoy, haul N, search)
+    You close your shutters, and everyone keeps their secrets.
+    (To play this deal again: --seed 4 --players cleo)
+
+    """
+  input = "clues\nsearch\nhelp\nquit\n"
+  expect_script("--seed 4 --players cleo", Script { input, output: expected })
+}
+
+test "Ada and Dov each hear of the computers' moves on their own turn" with scenarios {
+  expected = """
+    NOTES ON THE CLOTHESLINE
+
+    Pass the keyboard to Ada. Ada, type your name.
+    {commands.help(:ada)}
+
+    === Round 1 of 12 ===
+                   [ YOU ]                      [ Bruno ]
+       .----+---->----+---->----+---->----+---->----+---->----+----.
+
+      (O)                                                         (O)
+
+       '----+----<----+----<----+----<----+----<----+----<----+----'
+                   [ Dov ]                       [ Cleo ]
+    You love Bruno. Delivered: 0. Left to peg: 6 garments, 3 notes.
+    Your move? (note, decoy, haul N, search)
+    You peg up a shirt.
+    Press Enter to hide your turn.
+    {wipe}
+    Pass the keyboard to Dov. Dov, type your name.
+    {commands.help(:dov)}
+
+    Ada pegs up a shirt.
+    Bruno pegs up a shirt.
+    Cleo pegs up a shirt.
+
+    === Round 1 of 12 ===
+                   [ Ada ]                      [ Bruno ]
+       .----+---->----+---->----+---->----+---->----+---->----+----.
+                   A:shirt                       B:shirt
+      (O)                                                         (O)
+                                                 C:shirt
+       '----+----<----+----<----+----<----+----<----+----<----+----'
+                   [ YOU ]                       [ Cleo ]
+    You love Cleo. Delivered: 0. Left to peg: 6 garments, 3 notes.
+    Your move? (note, decoy, haul N, search)
+    You haul +3.
+        Cleo's shirt stops at your window
+        Ada's shirt stops at Bruno's window
+        Bruno's shirt stops at Cleo's window
+    Press Enter to hide your turn.
+    {wipe}
+    Pass the keyboard to Ada. Ada, type your name.
+    Bruno pegs up a shirt.
+    Cleo pegs up a shirt.
+    Dov hauls +3.
+        your shirt stops at Bruno's window
+        Bruno's shirt stops at Cleo's window
+        Cleo's shirt stops at Dov's window
+      * Unseen, your note slips in at Bruno's window. Delivered!
+
+    === Round 2 of 12 ===
+                   [ YOU ]                      [ Bruno ]
+       .----+---->----+---->----+---->----+---->----+---->----+----.
+                                                 my:shirt
+      (O)                                                         (O)
+                   C:shirt                       B:shirt
+       '----+----<----+----<----+----<----+----<----+----<----+----'
+                   [ Dov ]                       [ Cleo ]
+    You love Bruno. Delivered: 1. Left to peg: 5 garments, 2 notes.
+    Your move? (note, decoy, haul N, search)
+    {wipe}
+    You close your shutters, and everyone keeps their secrets.
+    (To play this deal again: --seed 4 --players ada,dov)
+
+    """
+  input = "ada\nnote\n\ndov\nhaul +3\n\nada\nquit\n"
+  expect_script("--seed 4 --players Dov,ada", Script { input, output: expected })
+}
+
+test "four people stumble through their handovers, and Dov reads Ada's note" with scenarios {
+  input = "\nlook\na\nbruno\n ADA \nhaul 4\nnote\nsearch\nc\nnote\nBruno\n-3\n\n"
+    + "cleo\ndecoy\n\ndov\nsearch\n\nada\n"
+  with_program(() => {
+    output = printed("--seed 2 --players ada,bruno,cleo,dov", input)
+    screens = output.split_text("{wipe}\n").list()
+    expect screens[0].count(handover(:ada)) == 5 and screens[1].count(handover(:bruno)) == 3
+    expect screens[3].ends_with("  * A note! Ada is in love with Bruno.\n{hide}\n")
+    expect screens[4].contains("  * Your note was in it! It has been read, and will never arrive.")
+    expect digest(output) == "c66650fb88c35fb8591bf773e76bfbdc63f4ce1d433e18f0964a4a2cd09650e3"
+  })
+}
+
+// All that four people type to make these moves and give these answers.
+fn typed_by_four(moves: [Str], answers: [Str]) -> Text {
+  var input = ""
+  for turn, lines in moves + answers { input.add("{Neighbor.all[turn % 4].name}\n{lines}\n\n") }
+  input
+}
+
+test "four people play to a shared finale" with scenarios {
+  moves = """
+    decoy 3 note -3 3 -3 -2 note note note 1 -3 -2 note 3 2
+    decoy note 2 -3 -2 3 decoy note 3 -3 search 3 3 -1 2 3
+    search -3 -1 search 1 search 2 -1 3 3 search 2 3 1 -1 note
+    """
+  answers = ["me\nc\nb\nme", "dov\na\nme", "c\nme\nlook\nb\nd", "Bruno\nbruno\nada\nAda"]
+  input = typed_by_four(moves.words().list(), answers)
+  with_program(() => {
+    output = printed("--seed 2 --players ada,bruno,cleo,dov", input)
+    expect output.contains("{hide}\n{wipe}\n\n=== The washing comes in ===\n\nAda loves Bruno.\n")
+    expect output.ends_with("""
+      Two couples walk out tonight.
+
+             Delivered  Named  Points
+      Bruno          2      2      10
+      Dov            2      2      10
+      Cleo           1      2       7
+      Ada            1      1       5
+
+      Bruno and Dov share the win!
+      (To play this deal again: --seed 2 --players ada,bruno,cleo,dov)
+
+      """)
+    expect digest(output) == "af7c6522faab86e4a2bddc14e74020848f265690dc6b4898520e0b9bd32dd95d"
+  })
+}
+
+// What's on the screen before the finale, apart from the private turns of your rivals.
+fn seen_by(you: Neighbor, output: Str) -> List<Text> {
+  screens = output.split_text("{wipe}\n").list()
+  screens[..screens.size - 1].map(screen => {
+    if screen.contains(handover(you)) { "{screen}" } else { "{screen.cut_text("your name.\n").0}" }
+  })
+}
+
+test "nothing that I see before the finale depends on my rivals' loves, notes or answers"
+    with scenarios {
+  set_time_limit(120s)
+  you = each(Neighbor.all)
+  deals = List.filled_by(60, seed => {
+    var rng = random.new(seed)
+    possible_sweethearts()[rng.below(9)]
+  })
+
+  other_seed = deals.find_where(deal => deal != deals[0] and deal.of(you) == deals[0].of(you))
+    else panic("no seed gives another deal with the same sweetheart")
+
+  // Everyone pegs up a garment in the first round. In the other game, only yours holds a note.
+  hauling = "1 2 -1 1 3 -2 1 1 2 2 3 ".repeat(4)
+  hauls = hauling.words().list()
+  pegging = Neighbor.all.map(mover => if mover == you { "note" } else { "decoy" })
+  answers = ["d\nb\nb", "d\na\nd", "a\nb\na", "cleo\na\nb"]
+  other_answers = Neighbor.all.map(who => if who == you { answers[Int(you)] } else { "me\nme\nme" })
+  with_program(() => {
+    everyone = "--players ada,bruno,cleo,dov"
+    one = printed("--seed 0 {everyone}", typed_by_four(List.filled(4, "note") + hauls, answers))
+    other = printed("--seed {other_seed} {everyone}", typed_by_four(pegging + hauls, other_answers))
+    expect one.contains("The washing comes in") and other.contains("The washing comes in")
+    expect seen_by(you, one) == seen_by(you, other)
   })
 }

@@ -35,3 +35,26 @@ expect_finale
 status=0
 "$PROGRAM" < . > out 2> errors || status=$?
 [ "$status" = 1 ] && grep -q '^clothesline: ' errors || { cat errors; exit 1; }
+
+# With several people it wipes the screen too, since a turn may be showing.
+wipe=$(printf '\033[H\033[2J\033[3J')
+status=0
+"$PROGRAM" --players ada,dov < . > out 2> errors || status=$?
+[ "$status" = 1 ] && [ "$(tail -n 1 out)" = "$wipe" ] || { cat out errors; exit 1; }
+
+# Nonsense repeats a handover, and hides a turn like any other line.
+together() {
+  nonsense
+  printf 'Bruno\r\nnote\n'
+  head -c 20000000 /dev/zero | tr '\0' x
+  printf '\ncleo\n1\n\n'
+  for round in 2 3 4 5 6 7 8 9 10 11 12; do printf 'bruno\n-2\n\ncleo\n1\n\n'; done
+  printf 'bruno\nme\nme\nme\n\ncleo\nme\nme\nme\n\n'
+}
+
+together | "$PROGRAM" --seed 7 --players cleo,bruno > out
+expect_finale
+
+# Each of the 26 private turns ends with a wipe, and every other line is plain and fits.
+[ "$(grep -cxF "$wipe" out)" = 26 ]
+if grep -vxF "$wipe" out | LC_ALL=C grep -E '.{81}|[^ -~]'; then exit 1; fi
