@@ -61,7 +61,31 @@ spec fn are_deduced(guesses: Guesses, guesser: Neighbor, rivals: [Neighbor], gam
   }
 }
 
+// Everything that holds a secret is written for a person, and only while it's their screen.
+claim before narration.situation(you, _) { has_the_screen(you) }
+claim before narration.situation_at_dusk(you, _) { has_the_screen(you) }
+claim before narration.account(you, _, _) { has_the_screen(you) }
+claim before clues(you, _) { has_the_screen(you) }
+
+// With several people, that's from when you type your name until the next wipe.
+spec fn has_the_screen(you: Neighbor) -> Bool {
+  last cli.read<Options>(_, _, _, _, _) returned options
+    and options.players.has(you)
+    and if options.players.are_several() {
+      last hand_over(person, _) returned _
+        and person == you
+        and hand_over.calls.size == wipe_screen.calls.size + 1
+    }
+}
+
+// No turn is left on the screen for the next person, or for the finale.
+claim before hand_over(_, _) { hand_over.calls.size == wipe_screen.calls.size }
+claim before finale(_, _, _) { hand_over.calls.size == wipe_screen.calls.size }
+
 fn main() -> u8 {
+  // Nor is one left when the program ends, even if the game broke off.
+  claim after hand_over(_, _) returned _ { wipe_screen called }
+
   options = cli.read<Options>("clothesline") catch e { return cli.report(e) }
   seed = options.seed else Random.below(1_000_000)
   play_game(seed, options.players) catch e {
@@ -83,6 +107,8 @@ fn play_game(seed: Int, players: Players) {
   var game = Game.new(rng.choice(possible_sweethearts()) else panic("there are nine deals"))
   Console.print("NOTES ON THE CLOTHESLINE\n")
   while not game.courtyard.is_over() {
+    invariant hand_over.calls.size == wipe_screen.calls.size
+
     mover = game.courtyard.mover()
     if players.has(mover) {
       begin_turn(mover, players, game, edit input)
@@ -111,6 +137,10 @@ fn end_turn(players: Players, edit input: io.Reader) {
 
 // Only the full name goes on, so that a stray key shows nothing.
 fn hand_over(you: Neighbor, edit input: io.Reader) {
+  claim if succeeds {
+    last ask returned line and line.trim().equals_no_case_ascii(you.name)
+  }
+
   prompt = "Pass the keyboard to {you.title}. {you.title}, type your name."
   loop {
     line = ask_between_turns(prompt, edit input)
@@ -188,6 +218,8 @@ fn collect_guesses(players: Players, game: Game, edit input: io.Reader) -> Guess
 
   var guesses = Guesses.new()
   for done, guesser in Neighbor.all {
+    invariant hand_over.calls.size == wipe_screen.calls.size
+
     is_person = players.has(guesser)
     if is_person {
       begin_turn(guesser, players, game, edit input)
