@@ -82,6 +82,19 @@ spec fn has_the_screen(you: Neighbor) -> Bool {
 claim before hand_over(_, _) { hand_over.calls.size == wipe_screen.calls.size }
 claim before finale(_, _, _) { hand_over.calls.size == wipe_screen.calls.size }
 
+// Each move that you're told is the first that you haven't been told yet.
+claim before narration.account(you, _, turn) { turn == moves_told(you) }
+
+// You've been told them all before you move or guess.
+claim before take_your_turn(you, game, _) { moves_told(you) == game.courtyard.moves.size }
+claim before ask_for_guess(you, _, game, _) { moves_told(you) == game.courtyard.moves.size }
+
+spec fn moves_told(you: Neighbor) -> Int { narration.account(you).calls.size }
+
+spec fn up_to_own_move(you: Neighbor, game: Game) -> Int {
+  if game.courtyard.latest_turn_of(you) is some(turn) { turn + 1 } else { 0 }
+}
+
 fn main() -> u8 {
   // Nor is one left when the program ends, even if the game broke off.
   claim after hand_over(_, _) returned _ { wipe_screen called }
@@ -108,6 +121,9 @@ fn play_game(seed: Int, players: Players) {
   Console.print("NOTES ON THE CLOTHESLINE\n")
   while not game.courtyard.is_over() {
     invariant hand_over.calls.size == wipe_screen.calls.size
+    invariant every you: Neighbor {
+      moves_told(you) == if players.has(you) { up_to_own_move(you, game) } else { 0 }
+    }
 
     mover = game.courtyard.mover()
     if players.has(mover) {
@@ -153,6 +169,11 @@ fn wipe_screen() { Console.print("\u{1b}[H\u{1b}[2J\u{1b}[3J") }
 
 // Tells you the moves since your own last one. On your first turn, the rules come before them.
 fn catch_up(you: Neighbor, game: Game) {
+  claim every one: Neighbor {
+    moves_told(one)
+      == if one == you { game.courtyard.moves.size - up_to_own_move(you, game) } else { 0 }
+  }
+
   var first_untold = 0
   if game.courtyard.latest_turn_of(you) is some(turn) {
     first_untold = turn + 1
@@ -166,6 +187,14 @@ fn catch_up(you: Neighbor, game: Game) {
   }
 }
 
+spec fn has_one_more_turn(game: Game, earlier: Game) -> Bool {
+  turn = earlier.courtyard.moves.size
+  game.courtyard.moves.size == turn + 1 and every one: Neighbor {
+    up_to_own_move(one, game)
+      == if one == earlier.courtyard.mover() { turn + 1 } else { up_to_own_move(one, earlier) }
+  }
+}
+
 fn take_your_turn(you: Neighbor, edit game: Game, edit input: io.Reader) {
   require game.courtyard.mover() == you
 
@@ -175,6 +204,7 @@ fn take_your_turn(you: Neighbor, edit game: Game, edit input: io.Reader) {
   }
 
   claim if fails { identical(game, old game) }
+  claim if succeeds { has_one_more_turn(game, old game) }
 
   Console.print(narration.situation(you, game))
   loop {
@@ -205,6 +235,8 @@ fn handle_aside(you: Neighbor, aside: commands.Aside, game: Game) {
 }
 
 fn take_computer_turn(edit game: Game, edit rng: Rng) {
+  claim has_one_more_turn(game, old game)
+
   action = computer.choose_action(game, edit rng)
   game.play(action) catch _ { panic("a computer only chooses legal moves") }
 }
@@ -219,6 +251,7 @@ fn collect_guesses(players: Players, game: Game, edit input: io.Reader) -> Guess
   var guesses = Guesses.new()
   for done, guesser in Neighbor.all {
     invariant hand_over.calls.size == wipe_screen.calls.size
+    invariant every you: Neighbor { Int(you) < done or moves_told(you) == 0 }
 
     is_person = players.has(guesser)
     if is_person {
