@@ -91,12 +91,13 @@ claim before ask_for_guess(you, _, game, _) { moves_told(you) == game.courtyard.
 
 spec fn moves_told(you: Neighbor) -> Int { narration.account(you).calls.size }
 
+// How many moves there have been, as far as your own latest. Between turns, you know just those.
 spec fn up_to_own_move(you: Neighbor, game: Game) -> Int {
   if game.courtyard.latest_turn_of(you) is some(turn) { turn + 1 } else { 0 }
 }
 
 fn main() -> u8 {
-  // Nor is one left when the program ends, even if the game broke off.
+  // No turn is left on the screen when the program ends, even if the game broke off.
   claim after hand_over(_, _) returned _ { wipe_screen called }
 
   options = cli.read<Options>("clothesline") catch e { return cli.report(e) }
@@ -187,6 +188,7 @@ fn catch_up(you: Neighbor, game: Game) {
   }
 }
 
+// One move was made, and it's now the mover's latest.
 spec fn has_one_more_turn(game: Game, earlier: Game) -> Bool {
   turn = earlier.courtyard.moves.size
   game.courtyard.moves.size == turn + 1 and every one: Neighbor {

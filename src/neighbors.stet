@@ -15,7 +15,12 @@ pub fn Neighbor.clockwise(self) -> List<Neighbor> {
   Neighbor.all[Int(self)..] + Neighbor.all[..Int(self)]
 }
 
-pub fn Neighbor.rivals_clockwise(self) -> List<Neighbor> { @clockwise()[1..] }
+pub fn Neighbor.rivals_clockwise(self) -> List<Neighbor> {
+  claim result.size == 3
+  claim every other: Neighbor { result.has(other) == (other != self) }
+
+  @clockwise()[1..]
+}
 
 pub type Sweethearts { beloved: [Neighbor; 4] }
   // Nobody is their own sweetheart, and no two neighbors have the same one.
