@@ -1,8 +1,8 @@
 # Notes on the Clothesline
 
-A hidden-destination game for the terminal. You and three computer neighbors share one pulley loop,
-and each of you secretly loves someone at another window. Hauling your love note closer also carries
-everyone else's notes past other windows.
+A hidden-destination game for the terminal, for one to four people at one keyboard. Four neighbors
+share one pulley loop, and each secretly loves someone at another window. Hauling your love note
+closer also carries everyone else's notes past other windows.
 
                    [ YOU ]                      [ Bruno ]
        .----+---->----+---->----+---->----+---->----+---->----+----.
@@ -15,8 +15,10 @@ everyone else's notes past other windows.
 ## Running it
 
     stet build
-    tmp/main             # a new deal
-    tmp/main --seed 7    # the same seed and the same moves give the same game
+    tmp/main                       # a new deal, with you as Ada against three computers
+    tmp/main --seed 7              # the same seed and the same moves give the same game
+    tmp/main --players cleo        # play from another window
+    tmp/main --players ada,cleo    # two people and two computers
 
 ## Playing
 
@@ -40,7 +42,29 @@ there too, and then the same question is asked again. `c` always opens your note
 name in full.
 
 The computers watch whose laundry each haul helps, and bluff in their turn. Bruno likes to spoil
-your plans, Cleo is nosy, and Dov covers his tracks.
+your plans, Cleo is nosy, and Dov covers his tracks. Ada is ordinary.
+
+## Playing together
+
+`--players` names the neighbors that people play: one to four of `ada`, `bruno`, `cleo` and `dov`, in
+any order and letter case, with commas between them. Computers play the rest. With several people,
+each turn is private:
+
+1. At `Pass the keyboard to Cleo. Cleo, type your name.`, the others look away, and Cleo types her
+   name in full.
+2. She's told the moves that she has missed, and on her first turn the rules.
+3. She makes her move, and sees its result.
+4. She presses Enter, which wipes the screen and its scrollback.
+
+At dusk each person has one more private turn, to name the sweethearts. Then everyone reads the
+finale together. `quit`, at any prompt, wipes the screen and ends the game for everyone.
+
+The privacy has limits:
+
+- The others have to look away. Nothing checks who types a name.
+- A terminal that ignores the wipe hides nothing, and nor does a log of the session. Ctrl-C stops the
+  program without a wipe, so leave by `quit`.
+- Anyone who knows the seed can look up the deal. Leave out `--seed`, and it's only shown at the end.
 
 ## What's proved
 
@@ -70,24 +94,35 @@ The secrets:
 - With the same random numbers, a computer's move is the same in any two such games in which its own
   sweetheart and its own notes are the same too. That's the move that is played, and it's allowed.
   Choosing it leaves the same random numbers for the next computer, whatever the secrets are.
-- What you're told at the start of your turn, after each move, and by `look` at dusk likewise depends
-  only on the public moves and on your own searches, sweetheart and notes. Your notebook is never
-  given anyone else's searches.
+- From any window, what you're told at the start of your turn, about each move, and by `look` at dusk
+  likewise depends only on the public moves and on your own searches, sweetheart and notes. Your
+  notebook is never given anyone else's searches.
 - A new game's public record is the same for every deal, and nobody starts with a clue. Each move is
   then recorded as it was made.
 - A note and a decoy leave the same public record, and only a neighbor's own search adds anything
   secret to their evidence. What becomes of their own notes follows from the public moves.
 
+Sharing the keyboard:
+
+- With several people, your view of the courtyard, your notebook and your account of each move are
+  only written after you've typed your full name, and before the next wipe. Every private turn is
+  wiped before the next handover, the finale or the end of the program, even if the game breaks off.
+- From any window, each move is put into words for you once, in order, before you next move or guess.
+  That those words are then printed, and that nothing else holds a secret, is only tested.
+
 The proofs are about calls that return, so they don't rule out a crash. They take as given where the
-windows are, whose turn it is, when the game is over and what's left in a basket. They don't say
-which typed word means what, or anything of the wording that's printed.
+windows are, who plays, whose turn it is, when the game is over and what's left in a basket. They
+don't say which typed word means what, or anything of the wording that's printed.
 
 ## What's only tested
 
 - The windows, the turns, the baskets and the reason for each refusal, against a plain model of the
   rules, in whole random games.
 - That the program prints the narration, the notebook and the finale at the right times and nothing
-  else, and scores the names that you typed. Whole games are compared with a plain script of them.
+  else, and scores the names that you typed. Whole games are compared with a plain script of them, for
+  all fifteen ways to seat people.
+- Reading `--players`, the order of each list of neighbors, the bytes of the wipe, and that nothing
+  you see before the finale depends on a rival's answers.
 - That each free word at dusk shows the right thing and leaves your earlier answers alone, and that
   nothing there tells you whether an answer was right.
 - Commands, the picture, and the wording of the narration, the notebook and the finale, including
