@@ -1,8 +1,8 @@
 # Notes
 
 ## Open questions about the spec
-- Should `--players "ada, cleo"` be accepted? The ticket allows spaces around a name at the handover,
-  but not in the option, so for now " cleo" is an unknown name.
+- Was `try` meant to mark rivals' notes too? Its ticket marks any "stop that would deliver a note", but
+  that would give away a rival's note and sweetheart, against rules 5 and 9. So it marks only my own.
 
 ## Rules that must always hold
 1. Garments keep their order and spacing around the loop, however far it is hauled.
@@ -20,10 +20,13 @@
 10. With several people, my secrets are shown only between my typing my name and the next wipe, until
     the finale.
 11. Whichever window is mine, I'm told every move once, in order, before I next move or guess.
+12. Trying a haul changes nothing. The game goes on exactly as if I hadn't typed it.
+13. If I then make that haul, every garment stops where I was told that it would.
 
 ## Other rules
 - Ada moves first, whoever plays her. Turns then go clockwise: Bruno, Cleo, Dov.
 - An empty `--players` list, or an empty, unknown or repeated name in it, exits with code 2.
+  Spaces around a name don't matter, and a name of only spaces is empty.
 - A seed's deal is the same whoever plays.
 - The closing line gives `--players`, in turn order, unless Ada is the only person.
 - Every list of neighbors, ties included, starts with the reader and goes clockwise.
@@ -33,6 +36,8 @@
 - The spec's "a different window" means different from your own, and from everyone else's choice.
 - Each of the nine ways to deal the sweethearts is equally likely.
 - Garments are pegged up in a fixed order, and one that's taken down doesn't come back.
+- `try` takes the distances that `haul` does, and lists the stops in a haul's order. With none, it says
+  `nothing would stop at a window`. Anything but one such distance gets advice on how to type it.
 - A delivery is announced only to the note's writer.
 - After a delivery, the garment stays on the line, empty.
 - A search takes the garment down, and any note in it is read and never arrives.
@@ -47,7 +52,8 @@
 - At dusk, `me` is whoever is answering.
 - At dusk, `look` shows the line as the last move left it, whom you love and how many of your notes
   were delivered. It gives no round, nothing left to peg, and no distance for a hanging note.
-- At dusk, anything but a free word or one of the three choices gets `Type one of those three.`
+- At dusk, anything but `look`, `clues`, `help`, `quit`, their short forms or one of the three choices
+  gets `Type one of those three.` That includes `try`, since there's nothing left to haul.
 - Letter case, and spaces around what you type, don't matter.
 - A wrong name costs nothing, and you may give the same name for several rivals.
 - A tie for the most points is a shared win.
