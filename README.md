@@ -47,8 +47,8 @@ your plans, Cleo is nosy, and Dov covers his tracks. Ada is ordinary.
 ## Playing together
 
 `--players` names the neighbors that people play: one to four of `ada`, `bruno`, `cleo` and `dov`, in
-any order and letter case, with commas between them. Computers play the rest. With several people,
-each turn is private:
+any order and letter case, with commas between them. Spaces around a name don't matter, as in
+`--players "ada, cleo"`. Computers play the rest. With several people, each turn is private:
 
 1. At `Pass the keyboard to Cleo. Cleo, type your name.`, the others look away, and Cleo types her
    name in full.

@@ -439,7 +439,7 @@ test "a turn isn't shown until its name is typed, or wiped until Enter" with sce
 }
 
 test "a bad list of players is an error that names the option" with scenarios {
-  list = each("''", "ada,", "ada,zed", "ada,cleo,Ada", "")
+  list = each("''", "ada,", "'ada, '", "ada,zed", "ada,cleo,Ada", "")
   with_program(() => {
     outcome = run_command("--seed 7 --players {list}")
     expect outcome.exit_code == 2 and outcome.stdout == "" and outcome.stderr.contains("--players")

@@ -25,7 +25,7 @@ pub Players is FromText {
   fn read(text: Str) -> Players? {
     var named = List<Neighbor>()
     for name in text.split(',') {
-      person = try Neighbor.from_name(name.lower_ascii())
+      person = try Neighbor.from_name(name.trim().lower_ascii())
       if named.has(person) { return none }
       named.push(person)
     }

@@ -10,7 +10,16 @@ test "any list of different names is read, in any case, and printed in turn orde
   expect "{players}" == named.map(person => person.name).sorted().join(",")
 }
 
+test "spaces around a name don't matter" {
+  list = each("ada, dov", " Dov , ada", "\tada  ,dov ")
+  expect Players.read(list) == Players { people: [:ada, :dov] }
+}
+
 test "an empty list, or an empty, unknown or repeated name, is refused" {
-  list = each("", ",", "ada,", ",ada", "ada,,dov", "a", "me", "ada,zed", "ada, dov", "ada,cleo,Ada")
+  list = each("", ",", "ada,", ",ada", "ada,,dov", "a", "me", "ada,zed", "ada,cleo,Ada")
   expect Players.read(list) is none
+}
+
+test "spaces aren't a name or a comma, and don't hide a repeat" {
+  expect Players.read(each(" ", "ada, ", "ada, ,dov", "ada dov", "a da", "ada, ada")) is none
 }
