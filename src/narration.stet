@@ -1,6 +1,6 @@
 // What you're told during a game: the public moves, and your own secrets. `you` is the reader.
 import ./clothesline { Garment, Line, shortest_way, window }
-import ./courtyard { Move, longest_haul, rounds }
+import ./courtyard { Haul, Move, longest_haul, rounds }
 import ./evidence { Evidence, evidence_for, look_alike }
 import ./game { Finding, Game, Note, notes_each }
 import ./neighbors { Neighbor }
@@ -60,15 +60,21 @@ fn as_everyone_saw(move: Move, you: Neighbor) -> List<Text> {
     }
     :hauled(distance) => {
       heading: List<Text> = ["{who} haul{s} {signed(distance)}."]
-      heading + you.clockwise().filter_map(neighbor => arrival(move.line_after, neighbor, you))
+      heading + stops(you, move.line_after).map(stop => stop_line(stop, "stops", you))
     }
     :searched(garment) => ["{who} take{s} down {garment_name(garment, you)} and look{s} inside."]
   }
 }
 
-fn arrival(line: Line, neighbor: Neighbor, you: Neighbor) -> Text? {
-  garment = try line.outside(neighbor)
-  "    {garment_name(garment, you)} stops at {possessive(neighbor, you)} window"
+// A garment at rest outside the host's window.
+data Stop { garment: Garment, host: Neighbor }
+
+fn stops(you: Neighbor, line: Line) -> List<Stop> {
+  you.clockwise().filter_map(host => line.outside(host).map(garment => Stop { garment, host }))
+}
+
+fn stop_line(stop: Stop, verb: Str, you: Neighbor) -> Text {
+  "    {garment_name(stop.garment, you)} {verb} at {possessive(stop.host, you)} window"
 }
 
 fn discovery(finding: Finding, you: Neighbor) -> Text {
@@ -79,6 +85,26 @@ fn discovery(finding: Finding, you: Neighbor) -> Text {
   }
 
   "A note! {writer.title} is in love with {object(to, you)}."
+}
+
+// What you're told when you try a haul.
+pub fn preview(you: Neighbor, game: Game, distance: Haul) -> Text {
+  var lines = foreseen_stops(you, game, distance).map(stop => {
+    remark = if delivers_your_note(stop, you, game) { ", delivering a note" } else { "" }
+    stop_line(stop, "would stop", you) + remark
+  })
+
+  if lines.is_empty() { lines.push("    nothing would stop at a window") }
+  "If you haul {signed(distance)}:\n{lines.join("\n")}"
+}
+
+fn foreseen_stops(you: Neighbor, game: Game, distance: Haul) -> List<Stop> {
+  stops(you, game.courtyard.line.hauled(distance))
+}
+
+// A rival's delivery isn't foretold, since that would give away their note and their sweetheart.
+fn delivers_your_note(stop: Stop, you: Neighbor, game: Game) -> Bool {
+  game.notes_from(you).any(note => note.is_inside(stop.garment) and note.to == stop.host)
 }
 
 // The courtyard and your own affairs, at the start of your turn.

@@ -1,4 +1,5 @@
 import random
+import ./courtyard { hauls }
 import ./game { Action }
 import ./sample_games { game_after, random_action, twin_games }
 
@@ -197,5 +198,70 @@ test "a move that's told late reads as it did when it was made" (you: Neighbor, 
   games = twin_games(you, seed).map(((one, _)) => one)
   for turn, game in games {
     expect account(you, games[games.size - 1], turn) == latest_turn(you, game)
+  }
+}
+
+test "a tried haul lists its stops from your window, and marks only your own delivery" {
+  // A real haul of +3 would deliver all three notes.
+  game = game_after([:peg_note, :peg_note, :peg_note, :peg_decoy])
+  expect preview(:ada, game, 3) == """
+    If you haul +3:
+        Dov's shirt would stop at your window
+        your shirt would stop at Bruno's window, delivering a note
+        Bruno's shirt would stop at Cleo's window
+        Cleo's shirt would stop at Dov's window
+    """
+  expect preview(:cleo, game, 3) == """
+    If you haul +3:
+        Bruno's shirt would stop at your window
+        your shirt would stop at Dov's window, delivering a note
+        Dov's shirt would stop at Ada's window
+        Ada's shirt would stop at Bruno's window
+    """
+}
+
+test "a tried haul says so if nothing would stop, even when a note would pass its window" {
+  expect preview(:ada, game_after([]), -3) == "If you haul -3:\n    nothing would stop at a window"
+  expect preview(:ada, game_after([:peg_note, :haul(2)]), 2)
+    == "If you haul +2:\n    nothing would stop at a window"
+}
+
+test "a decoy, a note that has been delivered and a wrong window aren't marked" {
+  at_brunos = "If you haul +3:\n    your shirt would stop at Bruno's window"
+  expect preview(:ada, game_after([:peg_decoy]), 3) == at_brunos
+  expect preview(:ada, game_after([:peg_note, :haul(3), :haul(-3)]), 3) == at_brunos
+  expect preview(:ada, game_after([:peg_note]), -3)
+    == "If you haul -3:\n    your shirt would stop at Dov's window"
+}
+
+// Rewords the account of your own haul, as trying it should have put it.
+fn as_foretold(told: Str) -> Text {
+  (public, secret) = told.cut_text("\n  * Unseen, your note slips in at ")
+  var lines = public.lines().map(line => line.replace(" stops at ", " would stop at "))
+  lines[0] = lines[0].replace("You haul", "If you haul").replace(".", ":")
+  if lines.size == 1 { lines.push("    nothing would stop at a window") }
+  delivered_at = secret?.trim_suffix(". Delivered!") else return lines.join("\n")
+  lines.join("\n").replace("at {delivered_at}", "at {delivered_at}, delivering a note")
+}
+
+test "on any turn, each haul does what trying it said" (seed: u32) {
+  var rng = random.new(seed), game = game_after([], deal: rng.below(9))
+  while not game.courtyard.is_over() {
+    you = game.courtyard.mover()
+    for distance in hauls {
+      var hauled = copy game
+      hauled.play(:haul(distance))
+      expect preview(you, game, distance) == as_foretold(latest_turn(you, hauled))
+    }
+
+    game.play(random_action(edit rng)) catch _ {}  // A refused move is just not made.
+  }
+}
+
+test "trying a haul tells you nothing of your rivals' secrets" (you: Neighbor, seed: u32) {
+  for (one, other) in twin_games(you, seed) {
+    for distance in hauls {
+      expect preview(you, one, distance) == preview(you, other, distance)
+    }
   }
 }
