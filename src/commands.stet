@@ -27,11 +27,12 @@ pub fn help(you: Neighbor) -> Text {
 // What you can ask for at any prompt, without spending a turn or a guess.
 pub type Aside = look | clues | help | quit
 
-pub type Command = act(Action) | aside(Aside)
+pub type Command = act(Action) | try_haul(Haul) | aside(Aside)
 
 pub table Mistake | advice: Str {
   unknown_word    | "Type note, decoy, haul N or search, or help for the rules."
   bad_distance    | "Haul 1, 2 or 3 pegs either way, as in: haul +2, or haul -1."
+  bad_try         | "Try 1, 2 or 3 pegs either way, as in: try +2, or try -1."
 }
 
 pub table explain(refusal: Refusal) -> Str {
@@ -60,16 +61,18 @@ pub fn parse_command(line: Str) -> Command {
     ["note" | "n"] | ["peg", "note"] => :act(:peg_note)
     ["decoy" | "d"] | ["peg", "decoy"] => :act(:peg_decoy)
     ["search" | "s"] => :act(:search)
-    ["haul" | "h", distance] => :act(:haul(parse_haul(distance)))
+    ["haul" | "h", distance] => :act(:haul(parse_haul(distance, :bad_distance)))
     ["haul" | "h", ..] => fail Mistake.bad_distance
-    [distance] if distance.to_int() is not none => :act(:haul(parse_haul(distance)))
+    ["try", distance] => :try_haul(parse_haul(distance, :bad_try))
+    ["try", ..] => fail Mistake.bad_try
+    [distance] if distance.to_int() is not none => :act(:haul(parse_haul(distance, :bad_distance)))
     else => fail Mistake.unknown_word
   }
 }
 
-fn parse_haul(word: Str) -> Haul {
-  distance = word.to_int() else fail Mistake.bad_distance
-  Haul.of(distance) else fail Mistake.bad_distance
+fn parse_haul(word: Str, mistake: Mistake) -> Haul {
+  distance = word.to_int() else fail mistake
+  Haul.of(distance) else fail mistake
 }
 
 pub fn is_cleos_initial(line: Str) -> Bool { line.trim().equals_no_case_ascii("c") }

@@ -11,8 +11,18 @@ test "a haul needs one distance that's in range" {
   expect parse_command(line) fails :bad_distance
 }
 
+test "try takes a haul's distances, in any case and spacing" {
+  expect parse_command(each("try 2", "try +2", "Try\t2")) == :try_haul(2)
+  expect parse_command("  TRY   -3 ") == :try_haul(-3)
+}
+
+test "try needs one distance that's in range, and has advice of its own" {
+  rest = each("", "0", "+4", "-4", "far", "1 2", "haul 1", "+ 1", "99999999999999999999")
+  expect parse_command("try {rest}") fails :bad_try
+}
+
 test "anything else is unknown" {
-  expect parse_command(each("", "peg", "note bruno", "é")) fails :unknown_word
+  expect parse_command(each("", "peg", "note bruno", "é", "try2", "t 2")) fails :unknown_word
 }
 
 test "a neighbor is named in full, or by any initial but c" {

@@ -221,6 +221,7 @@ fn take_your_turn(you: Neighbor, edit game: Game, edit input: io.Reader) {
 
         return
       }
+      :try_haul(distance) => Console.print(narration.preview(you, game, distance))
       :aside(aside) => handle_aside(you, aside, game)
     }
   }

@@ -2,6 +2,7 @@
 import codec
 import sha256
 import server/scenarios { becomes_true, run_command, start_command }
+import ./courtyard
 import ./game { Action }
 import ./sample_games { random_action }
 
@@ -43,6 +44,19 @@ test "mistakes and free commands cost neither a turn nor a guess" with scenarios
     expect transcript(clumsy).contains("\nNothing hangs outside your window.\n")
     expect transcript(clumsy).count("Type one of those three.") == 2
     expect transcript(clumsy).count("Where they have hauled") == 2
+  })
+}
+
+test "however many hauls you try, the game goes on as if you hadn't" with scenarios {
+  with_program(() => {
+    tries = "try -3\ntry -2\ntry -1\ntry 1\ntry 2\ntry 3\n"
+    curious = twelve_moves.lines().map(move => "{tries}{move}\n").join("")
+
+    // Each try prints from its heading to the next prompt.
+    parts = transcript(curious + "me\ndov\nb\n").split_text("If you haul").list()
+    resumed = parts[1..].map(part => part.cut_text("{your_move}\n").1 else panic("no prompt"))
+    expect resumed.size == 12 * 6
+    expect parts[0] + resumed.join("") == transcript(twelve_moves + "me\ndov\nb\n")
   })
 }
 
@@ -210,7 +224,10 @@ table typed(action: Action) -> Text {
 // Tries random moves until one is allowed, with free commands and typing mistakes among them.
 fn Script.add_your_turn(edit self, you: Neighbor, edit game: Game, edit whim: Rng) {
   @print(narration.situation(you, game))
+  distance = courtyard.hauls[whim.below(courtyard.hauls.size)]
   asides: List<(Text, Text)> = [
+    ("try {distance}", narration.preview(you, game, distance)),
+    ("try 4", commands.Mistake.bad_try.advice),
     ("clues", clues(you, evidence_for(you, game))),
     ("look", narration.situation(you, game)),
     ("help", commands.help(you)),
@@ -249,7 +266,7 @@ fn typed_loosely(word: Str, edit whim: Rng) -> Text {
 fn non_answers(you: Neighbor, rival: Neighbor, game: Game) -> List<(Text, Text)> {
   notebook = clues(you, evidence_for(you, game))
   hint = if rival == :cleo or you == :cleo { "" } else { "\n{cleo_hint}" }
-  mistakes: List<Text> = [rival.name, "", "s", "haul 1", "c c"]
+  mistakes: List<Text> = [rival.name, "", "s", "haul 1", "try 1", "try", "c c"]
   asides: List<(Text, Text)> = [
     ("clues", notebook),
     ("c", notebook + hint),
@@ -297,7 +314,7 @@ fn handover(you: Neighbor) -> Text {
 
 // A line that would mean something at another prompt, or is nearly your name.
 fn stray_line(you: Neighbor, edit whim: Rng) -> Text {
-  words: List<Text> = ["", "look", "clues", "help", "me", "note", "haul 1", "quit now"]
+  words: List<Text> = ["", "look", "clues", "help", "me", "note", "haul 1", "try 1", "quit now"]
   near_misses: List<Text> = [you.name.first_bytes(1), you.name.first_bytes(2), "{you.name} x"]
   lines = words + near_misses + you.rivals().map(rival => "{rival.name}")
   lines[whim.below(lines.size)]
