@@ -20,7 +20,7 @@ pub fn help(you: Neighbor) -> Text {
     scores {points_for_note}, and each rival's sweetheart that you name scores {points_for_naming}.
     The neighbors watch where you haul your laundry, so lay a false trail.
 
-    These don't take a turn: look, clues, help, quit.
+    These don't take a turn: try N, look, clues, help, quit.
     """
 }
 

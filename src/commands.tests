@@ -48,3 +48,4 @@ test "me is whoever is answering, and c is still nobody" {
 
 expect help(:ada).starts_with("You are Ada. You, Bruno, Cleo and Dov share one looped")
 expect help(:cleo).starts_with("You are Cleo. You, Dov, Ada and Bruno share one looped")
+expect help(:ada).ends_with("\nThese don't take a turn: try N, look, clues, help, quit.")

@@ -482,7 +482,7 @@ test "Ada alone plays the game that there has always been" with scenarios {
   with_program(() => {
     output = printed("--seed 7 --players Ada", input)
     expect output == transcript(input)
-    expect digest(output) == "6fb7e19c69fbb65ed13ca24a8ed9ef3460a7a8d5329138382b25c9d80ed51136"
+    expect digest(output) == "27182daaf6dec2c5af23ba1ce392483277bac57d406da2140b7c44838e56c0a2"
   })
 }
 
@@ -612,7 +612,7 @@ test "four people stumble through their handovers, and Dov reads Ada's note" wit
     expect screens[0].count(handover(:ada)) == 5 and screens[1].count(handover(:bruno)) == 3
     expect screens[3].ends_with("  * A note! Ada is in love with Bruno.\n{hide}\n")
     expect screens[4].contains("  * Your note was in it! It has been read, and will never arrive.")
-    expect digest(output) == "c66650fb88c35fb8591bf773e76bfbdc63f4ce1d433e18f0964a4a2cd09650e3"
+    expect digest(output) == "2f98b9ce1a2deb480848d2321c070ef3e30d509a654368dbc1037bd1588f7c4b"
   })
 }
 
@@ -647,7 +647,7 @@ test "four people play to a shared finale" with scenarios {
       (To play this deal again: --seed 2 --players ada,bruno,cleo,dov)
 
       """)
-    expect digest(output) == "af7c6522faab86e4a2bddc14e74020848f265690dc6b4898520e0b9bd32dd95d"
+    expect digest(output) == "486c6da2e6aa665ec8eb47d9c8d8da236cce39fa0cf2497dda1e6e4a5f239a62"
   })
 }
 
