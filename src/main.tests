@@ -9,6 +9,7 @@ import ./sample_games { random_action }
 fn with_program(scene: fn()) { scenarios.run(main, autostart: false, scene) }
 
 const twelve_moves: Text = "note\n" + "haul 1\n".repeat(11)
+const try_every_haul = "try -3\ntry -2\ntry -1\ntry 1\ntry 2\ntry 3\n"
 
 fn printed(arguments: Str, input: Str) -> Text {
   outcome = run_command(arguments, input: input)
@@ -49,8 +50,7 @@ test "mistakes and free commands cost neither a turn nor a guess" with scenarios
 
 test "however many hauls you try, the game goes on as if you hadn't" with scenarios {
   with_program(() => {
-    tries = "try -3\ntry -2\ntry -1\ntry 1\ntry 2\ntry 3\n"
-    curious = twelve_moves.lines().map(move => "{tries}{move}\n").join("")
+    curious = twelve_moves.lines().map(move => "{try_every_haul}{move}\n").join("")
 
     // Each try prints from its heading to the next prompt.
     parts = transcript(curious + "me\ndov\nb\n").split_text("If you haul").list()
@@ -672,8 +672,10 @@ test "nothing that I see before the finale depends on my rivals' loves, notes or
     else panic("no seed gives another deal with the same sweetheart")
 
   // Everyone pegs up a garment in the first round. In the other game, only yours holds a note.
+  // After that, everyone tries each haul before they make one.
   hauling = "1 2 -1 1 3 -2 1 1 2 2 3 ".repeat(4)
-  hauls = hauling.words().list()
+  turns = hauling.words().map(distance => "{try_every_haul}{distance}")
+  hauls = turns.map(turn => turn[..])
   pegging = Neighbor.all.map(mover => if mover == you { "note" } else { "decoy" })
   answers = ["d\nb\nb", "d\na\nd", "a\nb\na", "cleo\na\nb"]
   other_answers = Neighbor.all.map(who => if who == you { answers[Int(you)] } else { "me\nme\nme" })
@@ -683,5 +685,73 @@ test "nothing that I see before the finale depends on my rivals' loves, notes or
     other = printed("--seed {other_seed} {everyone}", typed_by_four(pegging + hauls, other_answers))
     expect one.contains("The washing comes in") and other.contains("The washing comes in")
     expect seen_by(you, one) == seen_by(you, other)
+  })
+}
+
+// The games from the ticket "Let me try a haul before I make it".
+test "try shows the sign, and says how to type a distance" with scenarios {
+  input = "try 2\n  TRY   -3 \ntry\ntry 0\ntry +4\ntry 1 2\ntry haul 1\nhelp\nquit\n"
+  advice = "Try 1, 2 or 3 pegs either way, as in: try +2, or try -1.\n"
+  with_program(() => {
+    output = transcript(input)
+    replies = output.split_text("{your_move}\n").list()
+    expect replies[1] == "If you haul +2:\n    nothing would stop at a window\n"
+    expect replies[2] == "If you haul -3:\n    nothing would stop at a window\n"
+    expect replies[3..8].all(reply => reply == advice)
+    expect digest(output) == "d6e1cc550458fff346f9f9d347c8371967ceee02ddfd4deb7d9e418e69168c91"
+  })
+}
+
+test "Ada tries her last hauls before she makes them, but can't try one at dusk" with scenarios {
+  input = "note\n-3\nsearch\nnote\n-2\nsearch\nsearch\nnote\n"
+    + "try +3\n3\ntry +3\n3\nsearch\ntry -1\n-1\ntry +1\nme\nBruno\nCleo\n"
+  with_program(() => {
+    output = transcript(input)
+    expect output.contains("""
+      If you haul -1:
+          Cleo's scarf would stop at your window
+          Dov's scarf would stop at Bruno's window
+      {your_move}
+      You haul -1.
+          Cleo's scarf stops at your window
+          Dov's scarf stops at Bruno's window
+      """)
+    expect after_first_question(input)
+      == "Type one of those three.\n{about_bruno}\n{about_cleo}\n{about_dov}"
+    expect digest(output) == "72114a17c763cdff9d37149ee3e5c4b279ec49d3ba07b522054f409b7a61fe55"
+  })
+}
+
+test "Ada's shirt would deliver its note the first time round, and not again" with scenarios {
+  first_rounds = ["note", "decoy", "decoy", "decoy", "try +3\ntry -3\ntry 1\nhaul +3"]
+  input = typed_by_four(first_rounds + ["-1", "-1", "-1"], []) + "ada\ntry +3\ntry -3\nlook\nquit\n"
+  with_program(() => {
+    output = printed("--seed 4 --players ada,bruno,cleo,dov", input)
+    screens = output.split_text("{wipe}\n").list()
+    expect screens[4].contains("your shirt would stop at Bruno's window, delivering a note\n")
+    expect screens[8].contains("your shirt would stop at Bruno's window\n")
+    expect digest(output) == "89169d966d37b3aaa365627ea8be6cd547a7062ce3338912feb47b5950c97a18"
+  })
+}
+
+test "Cleo tries three hauls, and only the one to her sweetheart would deliver" with scenarios {
+  cleos_turn = "try -1\nTry +3\ntry +2\nsearch\n+2"
+  moves = ["decoy", "decoy", "note", "decoy", "+2", "+2", cleos_turn, "try +3\nsearch"]
+  input = typed_by_four(moves, []) + "ada\ntry -3\nquit\n"
+  with_program(() => {
+    output = printed("--seed 4 --players ada,bruno,cleo,dov", input)
+    expect output.contains("your shirt would stop at Ada's window, delivering a note\n")
+    expect output.count("delivering a note") == 1
+    expect digest(output) == "44f694c6e6569aaa244d5146ae918ee3d2c41cf2b3a62ef59d0dbd717944655e"
+  })
+}
+
+test "between turns, try is a line like any other" with scenarios {
+  input = "try 1\nada\ntry -1\ndecoy\ntry 1\ntry -2\ndov\ntry +1\nquit\n"
+  with_program(() => {
+    output = printed("--seed 4 --players ' Dov , ada'", input)
+    expect output.contains("{handover(:ada)}\n{handover(:ada)}\n")
+    expect output.contains("{hide}\n{wipe}\n{handover(:dov)}\n{handover(:dov)}\n")
+    expect digest(output) == "231dd7c695472113c3b990af559c51b7ac52ae4df15e22daea4e409f5e14b7b0"
   })
 }

@@ -31,6 +31,19 @@ nonsense() {
 { nonsense; moves; nonsense; answers; } | "$PROGRAM" > out
 expect_finale
 
+# There's no limit on tries, and a try with a 20 MB distance is only a mistake.
+tries() {
+  yes 'try -3' | head -n 100000
+  printf 'try '
+  head -c 20000000 /dev/zero | tr '\0' 1
+  echo
+}
+
+{ tries; moves; answers; } | "$PROGRAM" > out
+expect_finale
+[ "$(grep -cx 'If you haul -3:' out)" = 100000 ]
+[ "$(grep -c '^Try 1, 2 or 3 pegs' out)" = 1 ]
+
 # Input that can't be read is an error, unlike input that ends.
 status=0
 "$PROGRAM" < . > out 2> errors || status=$?
