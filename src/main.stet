@@ -65,6 +65,7 @@ spec fn are_deduced(guesses: Guesses, guesser: Neighbor, rivals: [Neighbor], gam
 claim before narration.situation(you, _) { has_the_screen(you) }
 claim before narration.situation_at_dusk(you, _) { has_the_screen(you) }
 claim before narration.account(you, _, _) { has_the_screen(you) }
+claim before narration.preview(you, _, _) { has_the_screen(you) }
 claim before clues(you, _) { has_the_screen(you) }
 
 // With several people, that's from when you type your name until the next wipe.
@@ -207,6 +208,15 @@ fn take_your_turn(you: Neighbor, edit game: Game, edit input: io.Reader) {
 
   claim if fails { identical(game, old game) }
   claim if succeeds { has_one_more_turn(game, old game) }
+
+  // Trying a haul changes nothing: each try, and then your move, meets the game as the turn began.
+  claim before Game.play(played, _) { identical(played, old game) }
+  claim before narration.preview(reader, seen, distance) {
+    reader == you
+      and identical(seen, old game)
+      and last ask_for_command returned command
+      and command == :try_haul(distance)
+  }
 
   Console.print(narration.situation(you, game))
   loop {

@@ -147,7 +147,54 @@ pub proof fn narration_keeps_secrets(you: Neighbor, one: Game, other: Game) {
   require look_alike(you, one, other)
   claim situation(you, one) == situation(you, other)
   claim situation_at_dusk(you, one) == situation_at_dusk(you, other)
+  claim every distance: Haul { preview(you, one, distance) == preview(you, other, distance) }
   claim every turn in 0..one.courtyard.moves.size {
     account(you, one, turn) == account(you, other, turn)
   }
+}
+
+// This is here to be proved. If you make the haul that you tried, a garment stops at a window just
+// if that was foreseen, and a stop was marked just if the haul delivers a note of yours there.
+pub fn tried_hauls_come_true(you: Neighbor, game: Game, distance: Haul) -> ProofOnly<Bool> {
+  claim succeeds == not game.courtyard.is_over()
+  claim if succeeds { result }
+
+  foreseen = foreseen_stops(you, game, distance)
+  var hauled = copy game
+  hauled.play(:haul(distance))
+  line = hauled.courtyard.line
+  turn = game.courtyard.moves.size
+  prove foreseen == stops(you, line)
+  prove every stop: Stop {
+    foreseen.has(stop) == (line.outside(stop.host) == stop.garment)
+  }
+
+  prove every stop: Stop {
+    delivers_your_note(stop, you, game) == any note in game.notes {
+      note.garment == stop.garment
+        and note.garment.owner == you
+        and note.to == stop.host
+        and note.fate is :hanging
+    }
+  }
+
+  prove every at, note in game.notes {
+    (hauled.notes[at].fate == :delivered(turn))
+      == (note.fate is :hanging and line.outside(note.to) == note.garment)
+  }
+
+  proof_only(
+    foreseen == stops(you, line)
+      and (every stop: Stop {
+        foreseen.has(stop) == (line.outside(stop.host) == stop.garment)
+      })
+      and every stop in foreseen {
+        delivers_your_note(stop, you, game) == any note in hauled.notes {
+          note.garment == stop.garment
+            and note.garment.owner == you
+            and note.to == stop.host
+            and note.fate == :delivered(turn)
+        }
+      }
+  )
 }
