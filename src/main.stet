@@ -220,6 +220,7 @@ fn take_your_turn(you: Neighbor, edit game: Game, edit input: io.Reader) {
 
   Console.print(narration.situation(you, game))
   loop {
+    // Only a move that's allowed changes the game, and that ends the turn.
     invariant identical(game, old game)
 
     match ask_for_command(edit input) {

@@ -164,7 +164,8 @@ pub fn tried_hauls_come_true(you: Neighbor, game: Game, distance: Haul) -> Proof
   hauled.play(:haul(distance))
   line = hauled.courtyard.line
   turn = game.courtyard.moves.size
-  prove foreseen == stops(you, line)
+
+  // The proof needs the stops and the mark restated without their lists.
   prove every stop: Stop {
     foreseen.has(stop) == (line.outside(stop.host) == stop.garment)
   }
@@ -176,11 +177,6 @@ pub fn tried_hauls_come_true(you: Neighbor, game: Game, distance: Haul) -> Proof
         and note.to == stop.host
         and note.fate is :hanging
     }
-  }
-
-  prove every at, note in game.notes {
-    (hauled.notes[at].fate == :delivered(turn))
-      == (note.fate is :hanging and line.outside(note.to) == note.garment)
   }
 
   proof_only(
