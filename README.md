@@ -31,7 +31,15 @@ You have six garments, three notes and twelve turns. Type one move on each line:
 | `haul +2`, `haul -1`, or just the number | move the whole line up to three pegs, with or against the arrows |
 | `search` or `s` | take down what hangs outside your window, and read and keep any note in it |
 
-`look` or `l`, `clues` or `c`, `help` or `?`, and `quit` don't take a turn.
+`try N`, `look` or `l`, `clues` or `c`, `help` or `?`, and `quit` don't take a turn.
+
+`try -3` says what `haul -3` would do, and then asks for your move again. Try as often as you like:
+
+    If you haul -3:
+        Bruno's shirt would stop at your window
+        your shirt would stop at Dov's window, delivering a note
+
+It only marks your own notes, since a rival's are secret. At dusk there's nothing left to try.
 
 A note is secretly delivered when anyone's haul stops it at the right window. After the last round,
 everyone names each rival's sweetheart, and the finale reveals every letter and decoy. A delivered
@@ -79,6 +87,13 @@ The line and the notes:
   window, and pegging just when that peg is free and you have a garment, and for a note, a note
   left. A refused move changes nothing, and your turn only ends with one move that was allowed.
 
+Trying a haul:
+
+- A try leaves the game as it was, so your next try and your move meet the game as your turn began.
+- If you then make that haul, the stops are the ones that were worked out for the try, all of them and
+  in the same order. A stop is marked just if the haul delivers a note of yours there. Putting those
+  stops and marks into words, and printing them, is only tested.
+
 The deal and the score:
 
 - Everyone has a different sweetheart, nobody is their own, and no move changes that. The deal is a
@@ -94,9 +109,9 @@ The secrets:
 - With the same random numbers, a computer's move is the same in any two such games in which its own
   sweetheart and its own notes are the same too. That's the move that is played, and it's allowed.
   Choosing it leaves the same random numbers for the next computer, whatever the secrets are.
-- From any window, what you're told at the start of your turn, about each move, and by `look` at dusk
-  likewise depends only on the public moves and on your own searches, sweetheart and notes. Your
-  notebook is never given anyone else's searches.
+- From any window, what you're told at the start of your turn, about each move, by `try`, and by `look`
+  at dusk likewise depends only on the public moves and on your own searches, sweetheart and notes.
+  Your notebook is never given anyone else's searches.
 - A new game's public record is the same for every deal, and nobody starts with a clue. Each move is
   then recorded as it was made.
 - A note and a decoy leave the same public record, and only a neighbor's own search adds anything
@@ -104,9 +119,9 @@ The secrets:
 
 Sharing the keyboard:
 
-- With several people, your view of the courtyard, your notebook and your account of each move are
-  only written after you've typed your full name, and before the next wipe. Every private turn is
-  wiped before the next handover, the finale or the end of the program, even if the game breaks off.
+- With several people, your view of the courtyard, your tries, your notebook and your account of each
+  move are only written after you've typed your full name, and before the next wipe. Every private turn
+  is wiped before the next handover, the finale or the end of the program, even if the game breaks off.
 - From any window, each move is put into words for you once, in order, before you next move or guess.
   That those words are then printed, and that nothing else holds a secret, is only tested.
 
@@ -125,6 +140,7 @@ don't say which typed word means what, or anything of the wording that's printed
   you see before the finale depends on a rival's answers.
 - That each free word at dusk shows the right thing and leaves your earlier answers alone, and that
   nothing there tells you whether an answer was right.
+- The wording of `try`, and that a game with tries prints all else just as it would without them.
 - Commands, the picture, and the wording of the narration, the notebook and the finale, including
   that the finale reveals every letter and decoy, and shows the right scores.
 - That the draw is even, by counting the deals of 450 seeds, and that a seed repeats a game.
