@@ -76,6 +76,9 @@ The privacy has limits:
 
 ## What's proved
 
+The proofs cover what the program works out. Its wording, and when and whether that reaches the screen,
+are only tested.
+
 The line and the notes:
 
 - A haul of any length carries every garment the same distance, so order and spacing are kept.
@@ -89,45 +92,41 @@ The line and the notes:
 
 Trying a haul:
 
-- A try leaves the game as it was, so your next try and your move meet the game as your turn began.
-- If you then make that haul, the stops are the ones that were worked out for the try, all of them and
-  in the same order. A stop is marked just if the haul delivers a note of yours there. Putting those
-  stops and marks into words, and printing them, is only tested.
+- A try changes nothing in the game.
+- If you then make that haul, it has just the stops that were worked out for the try, in the same
+  order. It delivers a note of yours at each stop that was marked, and at no other.
 
 The deal and the score:
 
 - Everyone has a different sweetheart, nobody is their own, and no move changes that. The deal is a
-  single draw from a list that has each of the nine once.
+  single draw from the nine possible ones.
 - A score is 3 for each of your delivered notes and 2 for each rival that you named rightly, and the
   winners are those whom nobody outscores.
 - A word that's free on your turn, such as `c`, is never taken as your answer to a question at dusk.
 
 The secrets:
 
-- A computer's guess is the same in any two games with the same public moves, and the same results
-  from its own searches. Those are the guesses that the finale is given.
-- With the same random numbers, a computer's move is the same in any two such games in which its own
-  sweetheart and its own notes are the same too. That's the move that is played, and it's allowed.
-  Choosing it leaves the same random numbers for the next computer, whatever the secrets are.
-- From any window, what you're told at the start of your turn, about each move, by `try`, and by `look`
-  at dusk likewise depends only on the public moves and on your own searches, sweetheart and notes.
-  Your notebook is never given anyone else's searches.
-- A new game's public record is the same for every deal, and nobody starts with a clue. Each move is
-  then recorded as it was made.
-- A note and a decoy leave the same public record, and only a neighbor's own search adds anything
-  secret to their evidence. What becomes of their own notes follows from the public moves.
+- A computer's guesses depend only on the public moves and on its own searches.
+- A computer's move is always allowed, and depends only on those, its own sweetheart and notes, and
+  random numbers. One computer's secrets never change the random numbers that the next one gets.
+- What you're told at the start of your turn, about each move, and by `try` and `look` depends only on
+  the public moves and on your own searches, sweetheart and notes. Your notebook is never given anyone
+  else's searches.
+- Every deal looks the same at the start, and each move is recorded as it was made.
+- Pegging up a note looks just like pegging up a decoy, and only a search tells a rival which it was.
+  What becomes of your own notes follows from the public moves, so it gives away nobody's secret.
 
 Sharing the keyboard:
 
 - With several people, your view of the courtyard, your tries, your notebook and your account of each
-  move are only written after you've typed your full name, and before the next wipe. Every private turn
-  is wiped before the next handover, the finale or the end of the program, even if the game breaks off.
-- From any window, each move is put into words for you once, in order, before you next move or guess.
-  That those words are then printed, and that nothing else holds a secret, is only tested.
+  move are only worked out after you've typed your full name, and before the next wipe. That they're
+  also printed before that wipe, and that nothing else holds a secret, is only tested.
+- Every private turn is followed by a wipe, before the next handover or the finale. So is one that's
+  cut short by `quit`, or by input that ends or can't be read. Ctrl-C or a crash leaves it on the screen.
+- Your account of each move is worked out once, in order, before you next move or guess.
 
-The proofs are about calls that return, so they don't rule out a crash. They take as given where the
-windows are, who plays, whose turn it is, when the game is over and what's left in a basket. They
-don't say which typed word means what, or anything of the wording that's printed.
+The proofs don't rule out a crash, or say which typed word means what. They take as given where the
+windows are, who plays, whose turn it is, when the game is over and what's left in a basket.
 
 ## What's only tested
 
