@@ -1,7 +1,7 @@
 // These tests run the real main on a simulated machine.
 import codec
 import sha256
-import server/scenarios { becomes_true, run_command, start_command }
+import server/scenarios { HostProcess, becomes_true, run_command, start_command }
 import ./courtyard
 import ./game { Action }
 import ./sample_games { random_action }
@@ -753,5 +753,44 @@ test "between turns, try is a line like any other" with scenarios {
     expect output.contains("{handover(:ada)}\n{handover(:ada)}\n")
     expect output.contains("{hide}\n{wipe}\n{handover(:dov)}\n{handover(:dov)}\n")
     expect digest(output) == "231dd7c695472113c3b990af559c51b7ac52ae4df15e22daea4e409f5e14b7b0"
+  })
+}
+
+// The cases from the ticket "Four faults: Ctrl-C, a wasted last turn, a stray d and a repeated
+// option".
+const farewell = "You close your shutters, and everyone keeps their secrets."
+
+// Presses Ctrl-C once the program has printed `shown`, and returns what it prints after that.
+fn printed_after_ctrl_c(process: HostProcess, shown: Str) -> Text {
+  expect becomes_true(1s, () => process.stdout().ends_with(shown))
+  expect process.wait_for_exit(1s) is none
+  before = process.stdout()
+  process.signal(:int)
+  expect process.wait_for_exit(100ms) == 130 and process.stderr() == ""
+  process.stdout()[before.size..]
+}
+
+test "Ctrl-C wipes Ada's turn, a handover or a question at dusk, and says goodbye" with scenarios {
+  stops: List<(Text, Text)> = [
+    ("ada\n", your_move),
+    ("", handover(:ada)),
+    ("ada\n1\n", hide),
+    ("ada\n1\n\nbruno\n1\n\n".repeat(12) + "ada\n", about_bruno),
+  ]
+  (input, prompt) = stops[each(0..stops.size)]
+  with_program(() => {
+    process = start_command("--seed 7 --players ada,bruno")
+    process.type_text(input)
+    expect printed_after_ctrl_c(process, "{prompt}\n")
+      == "{wipe}\n{farewell}\n(To play this deal again: --seed 7 --players ada,bruno)\n"
+  })
+}
+
+test "Ctrl-C after half a line gets no advice, and one person gets no wipe" with scenarios {
+  with_program(() => {
+    process = start_command("--seed 7")
+    process.type_text("hau")
+    expect printed_after_ctrl_c(process, "{your_move}\n")
+      == "{farewell}\n(To play this deal again: --seed 7)\n"
   })
 }
