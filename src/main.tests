@@ -203,12 +203,16 @@ test "a seed has to be a number" with scenarios {
 }
 
 // A game that's played without main: what's typed in it, and all that should be printed.
-data Script { input: Text = "", output: Text = "" }
+data Script { input: Text = "", output: Text = "", prompts: List<Prompt> = [] }
+
+// How much of a script has been typed and printed when it waits for a line.
+data Prompt { typed: Size, printed: Size }
 
 fn Script.print(edit self, text: Str) { @output.add("{text}\n") }
 
 fn Script.answer(edit self, question: Str, line: Str) {
   @print(question)
+  @prompts.push(Prompt { typed: @input.size, printed: @output.size })
   @input.add("{line}\n")
 }
 
@@ -438,6 +442,47 @@ test "with several people, leaving at any prompt wipes the screen first" with sc
       (To play this deal again: --seed 7 --players bruno,dov)
 
       """)
+  })
+}
+
+type Leaving = quit | end_of_input | ctrl_c
+
+const farewell = "You close your shutters, and everyone keeps their secrets."
+
+test "every way of leaving, at any prompt of any game, prints only the wipe and the goodbye"
+    with scenarios {
+  set_time_limit(120s)
+  seatings = Neighbor.all.map(you => List.filled(1, you)) + groups()
+  seed = each(0..seatings.size)
+  people = seatings[seed]
+  script = random_script(seed, people)
+
+  // The last prompt is tried too, since the finale would be next.
+  var whim = random.stream(seed, 2)
+  prompt = script.prompts[each(whim.below(script.prompts.size), script.prompts.size - 1)]
+  next_line = script.input[prompt.typed..].cut('\n').0
+  hiding = if people.size > 1 { "{wipe}\n" } else { "" }
+  closing_line = script.output.lines().last() else panic("nothing was printed")
+  expected = "{script.output[..prompt.printed]}{hiding}{farewell}\n{closing_line}\n"
+  with_program(() => {
+    for leaving in Leaving.all {
+      process = start_command("--seed {seed} --players {option_for(people)}")
+      process.type_text(script.input[..prompt.typed])
+      expect process.wait_for_exit(1s) is none
+      match leaving {
+        :quit => process.type_text("quit\n")
+        :end_of_input => process.close_input()
+        :ctrl_c => {
+          // Without its Enter, the line that was being typed doesn't count.
+          process.type_text(next_line)
+          expect process.wait_for_exit(1s) is none
+          process.signal(:int)
+        }
+      }
+
+      expect process.wait_for_exit(100ms) == if leaving is :ctrl_c { 130 } else { 0 }
+      expect process.stdout() == expected and process.stderr() == ""
+    }
   })
 }
 
@@ -758,7 +803,6 @@ test "between turns, try is a line like any other" with scenarios {
 
 // The cases from the ticket "Four faults: Ctrl-C, a wasted last turn, a stray d and a repeated
 // option".
-const farewell = "You close your shutters, and everyone keeps their secrets."
 
 // Presses Ctrl-C once the program has printed `shown`, and returns what it prints after that.
 fn printed_after_ctrl_c(process: HostProcess, shown: Str) -> Text {
