@@ -22,6 +22,8 @@
 11. Whichever window is mine, I'm told every move once, in order, before I next move or guess.
 12. Trying a haul changes nothing. The game goes on exactly as if I hadn't typed it.
 13. If I then make that haul, every garment stops where I was told that it would.
+14. With several people, leaving by `quit`, the end of the input or Ctrl-C never leaves a private turn on
+    the screen.
 
 ## Other rules
 - Ada moves first, whoever plays her. Turns then go clockwise: Bruno, Cleo, Dov.
@@ -59,6 +61,10 @@
 - A tie for the most points is a shared win.
 - A typed line has no limit on its length.
 - `quit`, or the end of the input, ends the game for everyone, with no finale and exit code 0.
+- Ctrl-C prints just what `quit` would, and the program then ends by that signal. It drops a half-typed
+  line, and doesn't wait for lines that were typed ahead.
+- Other signals get no wipe and no closing lines. At `Ctrl-\`, Stet's runtime lists where the program was
+  waiting on standard error, as it does for any program that catches a signal.
 
 With several people:
 - At a handover, anything but that person's full name or `quit` repeats the prompt, even a free word.

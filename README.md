@@ -31,7 +31,8 @@ You have six garments, three notes and twelve turns. Type one move on each line:
 | `haul +2`, `haul -1`, or just the number | move the whole line up to three pegs, with or against the arrows |
 | `search` or `s` | take down what hangs outside your window, and read and keep any note in it |
 
-`try N`, `look` or `l`, `clues` or `c`, `help` or `?`, and `quit` don't take a turn.
+`try N`, `look` or `l`, `clues` or `c`, `help` or `?`, and `quit` don't take a turn. Ctrl-C prints
+what `quit` would, even with half a line typed, and a shell then shows the exit code 130.
 
 `try -3` says what `haul -3` would do, and then asks for your move again. Try as often as you like:
 
@@ -65,13 +66,15 @@ any order and letter case, with commas between them. Spaces around a name don't 
 4. She presses Enter, which wipes the screen and its scrollback.
 
 At dusk each person has one more private turn, to name the sweethearts. Then everyone reads the
-finale together. `quit`, at any prompt, wipes the screen and ends the game for everyone.
+finale together. `quit` or Ctrl-C, at any prompt, wipes the screen and ends the game for everyone.
 
 The privacy has limits:
 
 - The others have to look away. Nothing checks who types a name.
-- A terminal that ignores the wipe hides nothing, and nor does a log of the session. Ctrl-C stops the
-  program without a wipe, so leave by `quit`.
+- A terminal that ignores the wipe hides nothing, and nor does a log of the session.
+- Ctrl-Z, `Ctrl-\`, `kill` and other ways of stopping the program don't wipe the screen, so leave by
+  `quit` or Ctrl-C. If you pipe the game into a program such as `tee`, leave by `quit`, since Ctrl-C
+  stops that program before it can pass the wipe on.
 - Anyone who knows the seed can look up the deal. Leave out `--seed`, and it's only shown at the end.
 
 ## What's proved
@@ -122,7 +125,8 @@ Sharing the keyboard:
   move are only worked out after you've typed your full name, and before the next wipe. That they're
   also printed before that wipe, and that nothing else holds a secret, is only tested.
 - Every private turn is followed by a wipe, before the next handover or the finale. So is one that's
-  cut short by `quit`, or by input that ends or can't be read. Ctrl-C or a crash leaves it on the screen.
+  cut short by `quit`, or by input that ends or can't be read. That Ctrl-C ends a turn in the same way
+  is only tested, and a crash or another signal leaves it on the screen.
 - Your account of each move is worked out once, in order, before you next move or guess.
 
 The proofs don't rule out a crash, or say which typed word means what. They take as given where the
@@ -137,6 +141,8 @@ windows are, who plays, whose turn it is, when the game is over and what's left 
   all fifteen ways to seat people.
 - Reading `--players`, the order of each list of neighbors, the bytes of the wipe, and that nothing
   you see before the finale depends on a rival's answers.
+- That `quit`, the end of the input and Ctrl-C print the same wipe and goodbye, at prompts drawn from
+  whole games, and that Ctrl-C does so in a real terminal and ends the program as interrupted.
 - That each free word at dusk shows the right thing and leaves your earlier answers alone, and that
   nothing there tells you whether an answer was right.
 - The wording of `try`, and that a game with tries prints all else just as it would without them.

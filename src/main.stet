@@ -2,6 +2,8 @@
 import cli
 import io
 import random { Rng }
+import sockets
+import tasks
 import ./clues { clues }
 import ./commands
 import ./computer
@@ -21,7 +23,7 @@ data Options {
 
 Options is cli.Cli { players as "--players NAMES" }
 
-// You typed quit, or the input ended.
+// You typed quit or pressed Ctrl-C, or the input ended.
 type Quit {}
 
 // The deal is a single draw from all the possible ones, and is used as it was drawn.
@@ -103,16 +105,28 @@ fn main() -> u8 {
 
   options = cli.read<Options>("clothesline") catch e { return cli.report(e) }
   seed = options.seed else Random.below(1_000_000)
-  play_game(seed, options.players) catch e {
+  (exit_code, received) =
+    sockets.until_signal([:int], 5s, () => play_and_leave(seed, options.players))
+
+  // A shell expects an interrupted program to end by the signal.
+  if received is some(signal) { Signals.exit_with_signal(signal) }
+  exit_code
+}
+
+fn play_and_leave(seed: Int, players: Players) -> u8 {
+  // The proof of main's claim needs this, since it can't follow a whole game through until_signal.
+  claim after hand_over(_, _) returned _ { wipe_screen called }
+
+  play_game(seed, players) catch e {
     // However the game broke off, somebody's turn may be on the screen.
-    if options.players.are_several() { wipe_screen() }
+    if players.are_several() { wipe_screen() }
     match e {
       Quit(_) => Console.print("You close your shutters, and everyone keeps their secrets.")
       io.Error(problem) => return io.report(1, "clothesline: {problem}")
     }
   }
 
-  seats = if options.players == only_ada { "" } else { " --players {options.players}" }
+  seats = if players == only_ada { "" } else { " --players {players}" }
   Console.print("(To play this deal again: --seed {seed}{seats})")
   0
 }
@@ -347,6 +361,10 @@ fn ask_between_turns(prompt: Str, edit input: io.Reader) -> Text {
 
 fn ask(question: Str, edit input: io.Reader) -> Text {
   Console.print(question)
-  line = input.read_line() else fail Quit {}
+  typed = input.read_line() catch io.Error { reason: :canceled, .. } { fail Quit {} }
+  line = typed else fail Quit {}
+
+  // Ctrl-C cancels a read that waits, but a line that was typed ahead needs no wait.
+  if not tasks.yield_now() { fail Quit {} }
   line.utf8_lossy()
 }
