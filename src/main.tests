@@ -838,3 +838,20 @@ test "Ctrl-C after half a line gets no advice, and one person gets no wipe" with
       == "{farewell}\n(To play this deal again: --seed 7)\n"
   })
 }
+
+test "Dov delivers the note in his scarf with the game's last move" with scenarios {
+  with_program(() => {
+    output = transcript("1\n".repeat(12) + "me\nme\nme\n", seed: 695)
+    last_round = output.cut_text("=== Round 12").1 else panic("the game broke off")
+    expect last_round.contains("Dov hauls +1.\n    Dov's scarf stops at your window\n")
+    expect digest(output) == "3768cd5b8870cd5c31e00fb97dd1d303a227a6c54a4e73ecfa5343b6be736b31"
+  })
+}
+
+test "Bruno delivers on his last turn too, though two more moves follow" with scenarios {
+  with_program(() => {
+    output = transcript("1\n".repeat(12) + "me\na\nb\n", seed: 420)
+    expect output.contains("in the scarf, delivered in round 12 by Bruno's haul")
+    expect digest(output) == "a3b1dcab37c390014011d78ff7ac9e036c77fa0438a2a1df8ac980b8e6f1ea3b"
+  })
+}
