@@ -25,9 +25,25 @@ pub proof fn guesses_use_no_secrets(guesser: Neighbor, rival: Neighbor, one: Gam
 pub fn choose_action(game: Game, edit rng: Rng) -> Action {
   claim game.courtyard.is_over() or game.allows(result)
 
+  // On its last turn, it never passes up a delivery of its own.
+  claim every distance: Haul {
+    if game.courtyard.round() == rounds and delivers_for_mover(game, distance) {
+      result is :haul(chosen) and delivers_for_mover(game, chosen)
+    }
+  }
+
   // How many numbers a mind draws depends on its secrets, so it gets a generator of its own.
   var luck = random.new(rng.next())
   Mind.of_mover(game).choose(edit luck)
+}
+
+// The haul would stop a note of the mover's at the window that it's meant for.
+spec fn delivers_for_mover(game: Game, distance: Haul) -> Bool {
+  any note in game.notes {
+    note.garment.owner == game.courtyard.mover()
+      and note.fate is :hanging
+      and game.courtyard.line.hauled(distance).outside(note.to) == note.garment
+  }
 }
 
 // This is here to be proved. With the same luck, a computer makes the same move in any two games

@@ -1,4 +1,4 @@
-import ./sample_games { game_after, random_finished_game, twin_games }
+import ./sample_games { game_after, random_action, random_finished_game, twin_games }
 
 // Fails if a computer tries a move that isn't allowed.
 fn played_out(take game: Game, seed: Int) -> Game {
@@ -116,4 +116,48 @@ test "a computer with notes left but no garments doesn't try to peg one up" {
   }
 
   expect played_out(game, 0).courtyard.is_over()
+}
+
+// How many notes the mover would have had delivered, after this move.
+fn delivered_after(take game: Game, action: Action) -> Int {
+  mover = game.courtyard.mover()
+  game.play(action)
+  game.notes_from(mover).count(note => note.fate is :delivered(_))
+}
+
+test "no haul would have left a computer with more notes delivered than its last move does" {
+  set_time_limit(120s)
+  var chances = 0
+  for seed in 0..150 {
+    var rng = random.new(seed), game = game_after([], deal: seed % 9)
+    while not game.courtyard.is_over() {
+      if game.courtyard.round() == 12 {
+        outcomes = hauls.map(distance => delivered_after(game, :haul(distance)))
+        expect outcomes.max() == delivered_after(game, choose_action(game, edit rng))
+        if outcomes.min() != outcomes.max() { chances += 1 }
+      }
+
+      // Notes are held back until late, so that some are still on the line.
+      action = random_action(edit rng)
+      if action is :peg_note and game.courtyard.round() < 8 { continue }
+      game.play(action) catch _ {}  // A refused move is just not made.
+    }
+  }
+
+  expect chances >= 100
+}
+
+test "a computer that has two deliveries to choose from still weighs them, with its luck" {
+  var game = game_after([:peg_note, :haul(1), :haul(1), :haul(-1), :peg_note, :haul(1)])
+  while game.courtyard.round() < 12 {
+    for action in [Action.haul(-1), :haul(1)] { game.play(action) }
+  }
+
+  // Ada's two notes are one and two pegs short of Bruno's window.
+  chosen = List.filled_by(8, seed => {
+    var rng = random.new(seed)
+    choose_action(game, edit rng)
+  })
+
+  expect chosen == [2, 1, 1, 1, 1, 2, 1, 2].map(distance => Action.haul(distance))
 }
