@@ -24,6 +24,8 @@
 13. If I then make that haul, every garment stops where I was told that it would.
 14. With several people, leaving by `quit`, the end of the input or Ctrl-C never leaves a private turn on
     the screen.
+15. A computer never passes up a delivery of its own note on its last turn, and still uses nobody else's
+    secrets.
 
 ## Other rules
 - Ada moves first, whoever plays her. Turns then go clockwise: Bruno, Cleo, Dov.
@@ -47,7 +49,9 @@
 - Everyone sees a search, but only the searcher and the garment's owner know what it found.
 - A computer's guess doesn't use its own sweetheart, so it may name that neighbor for a rival.
 - A computer's moves, unlike its guesses, also use its own sweetheart and its own notes.
-- A computer weighs its last turn like any other, and may pass up a delivery.
+- In round 12, a computer that has several ways to deliver weighs them as on any other turn. Before that
+  round, it may pass up a delivery.
+- A computer may search a garment that it knows is empty, since that leaves the line still.
 - Sweethearts are named once, after the last round.
 - At dusk, `c` follows the notebook with `To name Cleo, type her name in full.`, unless the question
   is whom Cleo loves, or Cleo is answering. `clues` never does.

@@ -51,7 +51,8 @@ there too, and then the same question is asked again. `c` always opens your note
 name in full.
 
 The computers watch whose laundry each haul helps, and bluff in their turn. Bruno likes to spoil
-your plans, Cleo is nosy, and Dov covers his tracks. Ada is ordinary.
+your plans, Cleo is nosy, and Dov covers his tracks. Ada is ordinary. On its last turn, a computer
+always delivers a note of its own if a haul can.
 
 ## Playing together
 
@@ -88,6 +89,7 @@ The line and the notes:
   Pegging and searching touch only the peg outside the mover's window.
 - A note is delivered only by a haul that stops it at its writer's sweetheart's window, and such a
   haul always delivers it. Until then it stays on the line, unless its garment is searched.
+- In round 12, if any haul would deliver one of a computer's own notes, it makes such a haul.
 - A search takes the garment down, and records for the searcher just what was in it.
 - Until the game is over, a haul is always allowed, a search just when something hangs outside your
   window, and pegging just when that peg is free and you have a garment, and for a note, a note

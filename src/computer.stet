@@ -34,7 +34,12 @@ pub fn choose_action(game: Game, edit rng: Rng) -> Action {
 
   // How many numbers a mind draws depends on its secrets, so it gets a generator of its own.
   var luck = random.new(rng.next())
-  Mind.of_mover(game).choose(edit luck)
+  mind = Mind.of_mover(game)
+  prove every distance: Haul {
+    mind.delivers(:haul(distance)) == delivers_for_mover(game, distance)
+  }
+
+  mind.choose(edit luck)
 }
 
 // The haul would stop a note of the mover's at the window that it's meant for.
@@ -128,17 +133,39 @@ spec fn Mind.can_do(self, action: Action) -> Bool {
 
 fn Mind.choose(self, edit rng: Rng) -> Action {
   claim @can_do(result)
+  claim every distance: Haul {
+    if @evidence.courtyard.round() == rounds and @delivers(:haul(distance)) { @delivers(result) }
+  }
 
   var options = @options()
   for edit option in options { option.worth += whim * rng.float() }
+
+  prove every distance: Haul {
+    any option in options { option.action == :haul(distance) }
+  }
+
+  // After the last turn there's no later chance, so nothing outweighs a delivery.
+  if @evidence.courtyard.round() == rounds and options.any(option => @delivers(option.action)) {
+    options.retain(option => @delivers(option.action))
+  }
 
   best = options.max_by(option => option.worth) else panic("hauling is always an option")
   best.action
 }
 
+// Whether the move would deliver a note of my own.
+fn Mind.delivers(self, action: Action) -> Bool {
+  :haul(distance) = action else return false
+  garment = @evidence.courtyard.line.hauled(distance).outside(@sweetheart) else return false
+  @notes.any(note => note.is_inside(garment))
+}
+
 fn Mind.options(self) -> List<Option> {
   require @notes.size <= notes_each
   claim every option in result { @can_do(option.action) }
+  claim every distance: Haul {
+    any option in result { option.action == :haul(distance) }
+  }
 
   courtyard = @evidence.courtyard
   var options =
