@@ -71,6 +71,7 @@ const about_bruno = "Who does Bruno love? (me, Cleo, Dov)"
 const about_cleo = "Who does Cleo love? (me, Bruno, Dov)"
 const about_dov = "Who does Dov love? (me, Bruno, Cleo)"
 const cleo_hint = "To name Cleo, type her name in full."
+const dov_hint = "To name Dov, type his name in full."
 
 // All that's printed after the first question at dusk, as far as any finale.
 fn after_first_question(input: Str, seed: Int = 7) -> Text {
@@ -853,5 +854,36 @@ test "Bruno delivers on his last turn too, though two more moves follow" with sc
     output = transcript("1\n".repeat(12) + "me\na\nb\n", seed: 420)
     expect output.contains("in the scarf, delivered in round 12 by Bruno's haul")
     expect digest(output) == "a3b1dcab37c390014011d78ff7ac9e036c77fa0438a2a1df8ac980b8e6f1ea3b"
+  })
+}
+
+test "a stray d at dusk costs no guess, and says how to name Dov if he's a choice" with scenarios {
+  input = "1\n".repeat(12) + "d\ndecoy\n D \nme\nd\nDOV\nd\nb\n"
+  with_program(() => {
+    expect after_first_question(input) == """
+      {dov_hint}
+      {about_bruno}
+      Type one of those three.
+      {about_bruno}
+      {dov_hint}
+      {about_bruno}
+      {about_cleo}
+      {dov_hint}
+      {about_cleo}
+      {about_dov}
+      Type one of those three.
+      {about_dov}
+      """
+    expect digest(transcript(input))
+      == "a935a5387ee4ec18e94e185ddff48250d83fa3d47987a76491f4151006fa6d70"
+  })
+}
+
+test "Dov can't answer with d either, and gets no hint about his own name" with scenarios {
+  input = "note\n-2\nnote\n1\n" + "2\n".repeat(14) + "d\ndov\nD\nme\na\n"
+  with_program(() => {
+    output = printed("--seed 187 --players dov", input)
+    expect output.count("Type one of those three.") == 8 and not output.contains(dov_hint)
+    expect digest(output) == "669e40d6bd5ac9698d1bf51c7103fd8f774a6d8b781ceeb8c0023e6ead87f4e9"
   })
 }
