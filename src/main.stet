@@ -321,11 +321,12 @@ fn ask_for_command(edit input: io.Reader) -> commands.Command {
 }
 
 fn ask_for_guess(you: Neighbor, rival: Neighbor, game: Game, edit input: io.Reader) -> Neighbor {
-  // Your guess is the name that you typed last, and never a word that's free on your turn.
+  // Your guess is the name that you typed last, and never a move or a word that's free on your
+  // turn.
   claim if succeeds {
     last ask returned line
       and commands.parse_neighbor(line, you) == result
-      and not is_free_on_a_turn(line)
+      and not means_something_on_a_turn(line)
   }
 
   choices = you.clockwise()
@@ -347,9 +348,9 @@ fn ask_for_guess(you: Neighbor, rival: Neighbor, game: Game, edit input: io.Read
   }
 }
 
-spec fn is_free_on_a_turn(line: Str) -> Bool {
-  command = commands.parse_command(line) catch _ { return false }
-  command is not :act(_)
+spec fn means_something_on_a_turn(line: Str) -> Bool {
+  _ = commands.parse_command(line) catch _ { return false }
+  true
 }
 
 // Of the free words, only quit works here.
