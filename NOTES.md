@@ -26,6 +26,7 @@
     the screen.
 15. A computer never passes up a delivery of its own note on its last turn, and still uses nobody else's
     secrets.
+16. Nothing that's a move or a free word on my turn is ever taken as my answer at dusk.
 
 ## Other rules
 - Ada moves first, whoever plays her. Turns then go clockwise: Bruno, Cleo, Dov.
@@ -55,11 +56,13 @@
 - Sweethearts are named once, after the last round.
 - At dusk, `c` follows the notebook with `To name Cleo, type her name in full.`, unless the question
   is whom Cleo loves, or Cleo is answering. `clues` never does.
+- At dusk, `d` gets `To name Dov, type his name in full.`, unless the question is whom Dov loves, or
+  Dov is answering.
 - At dusk, `me` is whoever is answering.
 - At dusk, `look` shows the line as the last move left it, whom you love and how many of your notes
   were delivered. It gives no round, nothing left to peg, and no distance for a hanging note.
-- At dusk, anything but `look`, `clues`, `help`, `quit`, their short forms or one of the three choices
-  gets `Type one of those three.` That includes `try`, since there's nothing left to haul.
+- At dusk, any other line but `look`, `clues`, `help`, `quit`, their short forms or one of the three
+  choices gets `Type one of those three.` That includes `try`, since there's nothing left to haul.
 - Letter case, and spaces around what you type, don't matter.
 - A wrong name costs nothing, and you may give the same name for several rivals.
 - A tie for the most points is a shared win.

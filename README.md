@@ -46,9 +46,9 @@ A note is secretly delivered when anyone's haul stops it at the right window. Af
 everyone names each rival's sweetheart, and the finale reveals every letter and decoy. A delivered
 note scores 3, and a right name scores 2.
 
-At dusk, answer each question with a name, `me`, `a`, `b` or `d`. `look`, `clues` and `help` work
-there too, and then the same question is asked again. `c` always opens your notebook, so type Cleo's
-name in full.
+At dusk, answer each question with a name, `me`, `a` or `b`. An answer is final. `look`, `clues` and
+`help` work there too, and then the same question is asked again. `c` and `d` are short for `clues` and
+`decoy`, and are never answers, so type Cleo's and Dov's names in full.
 
 The computers watch whose laundry each haul helps, and bluff in their turn. Bruno likes to spoil
 your plans, Cleo is nosy, and Dov covers his tracks. Ada is ordinary. On its last turn, a computer
@@ -107,7 +107,8 @@ The deal and the score:
   single draw from the nine possible ones.
 - A score is 3 for each of your delivered notes and 2 for each rival that you named rightly, and the
   winners are those whom nobody outscores.
-- A word that's free on your turn, such as `c`, is never taken as your answer to a question at dusk.
+- Nothing that's a move or a free word on your turn, such as `d` or `c`, is ever taken as your answer
+  to a question at dusk.
 
 The secrets:
 

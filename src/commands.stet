@@ -75,15 +75,22 @@ fn parse_haul(word: Str, mistake: Mistake) -> Haul {
   Haul.of(distance) else fail mistake
 }
 
-pub fn is_cleos_initial(line: Str) -> Bool { line.trim().equals_no_case_ascii("c") }
+pub fn is_initial(line: Str, neighbor: Neighbor) -> Bool {
+  line.trim().equals_no_case_ascii(neighbor.name.first_bytes(1))
+}
 
 pub fn is_full_name(line: Str, neighbor: Neighbor) -> Bool {
   line.trim().equals_no_case_ascii(neighbor.name)
 }
 
-// Reads a name, "me", or an initial that isn't short for an aside.
+fn is_command(line: Str) -> Bool {
+  _ = parse_command(line) catch _ { return false }
+  true
+}
+
+// Reads a name, "me", or an initial that isn't short for a command.
 pub fn parse_neighbor(line: Str, you: Neighbor) -> Neighbor? {
-  if parse_aside(line) is not none { return none }
+  if is_command(line) { return none }
   word = line.trim().lower_ascii()
   if word == "me" { return you }
   Neighbor.all.first_where(each => word == each.name or word == each.name.first_bytes(1))

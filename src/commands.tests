@@ -25,12 +25,12 @@ test "anything else is unknown" {
   expect parse_command(each("", "peg", "note bruno", "é", "try2", "t 2")) fails :unknown_word
 }
 
-test "a neighbor is named in full, or by any initial but c" {
+test "a neighbor is named in full, or by any initial but c and d" {
   expect parse_neighbor(each("Cleo", " CLEO "), :ada) == :cleo
   expect parse_neighbor(each("me", "ada", "a"), :ada) == :ada
   expect parse_neighbor(each("bruno", " b "), :ada) == :bruno
-  expect parse_neighbor(each("dov", "D"), :ada) == :dov
-  expect parse_neighbor(each("", "cl", "zed", " c ", "C"), :ada) is none
+  expect parse_neighbor(each("dov", " DOV "), :ada) == :dov
+  expect parse_neighbor(each("", "cl", "zed", " c ", "C", " d ", "D"), :ada) is none
 }
 
 test "each refusal says what's in the way" {

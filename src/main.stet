@@ -336,14 +336,15 @@ fn ask_for_guess(you: Neighbor, rival: Neighbor, game: Game, edit input: io.Read
   loop {
     line = ask("Who does {rival.title} love? ({choices})", edit input)
     if commands.parse_neighbor(line, you) is some(named) and named != rival { return named }
-    aside = commands.parse_aside(line) else {
+    if commands.parse_aside(line) is some(aside) {
+      handle_aside(you, aside, game)
+      if commands.is_initial(line, :cleo) and rival != :cleo and you != :cleo {
+        Console.print("To name Cleo, type her name in full.")
+      }
+    } else if commands.is_initial(line, :dov) and rival != :dov and you != :dov {
+      Console.print("To name Dov, type his name in full.")
+    } else {
       Console.print("Type one of those three.")
-      continue
-    }
-
-    handle_aside(you, aside, game)
-    if commands.is_cleos_initial(line) and rival != :cleo and you != :cleo {
-      Console.print("To name Cleo, type her name in full.")
     }
   }
 }

@@ -135,10 +135,13 @@ test "look at dusk shows the line, and your earlier answers stand" with scenario
     """
   with_program(() => {
     moves = "1\n".repeat(11) + "note\n"
-    hesitant = moves + "look\nd\nme\nL\nb\n"
+    hesitant = moves + "look\nd\ndov\nme\nL\nb\n"
     expect ending(hesitant, seed: 3) == ending(moves + "Dov\nAda\nBruno\n", seed: 3)
     expect after_first_question(hesitant, seed: 3)
-      == "{view}\n{about_bruno}\n{about_cleo}\n{about_dov}\n{view}\n{about_dov}"
+      == "{view}\n{about_bruno}\n{dov_hint}\n{about_bruno}\n"
+        + "{about_cleo}\n{about_dov}\n{view}\n{about_dov}"
+    expect digest(transcript(hesitant, seed: 3))
+      == "38e2bf46b440344e8b9d137521439cfb6f313548f4478ec227e5d2e9bc9135df"
   })
 }
 
@@ -271,7 +274,8 @@ fn typed_loosely(word: Str, edit whim: Rng) -> Text {
 fn non_answers(you: Neighbor, rival: Neighbor, game: Game) -> List<(Text, Text)> {
   notebook = clues(you, evidence_for(you, game))
   hint = if rival == :cleo or you == :cleo { "" } else { "\n{cleo_hint}" }
-  mistakes: List<Text> = [rival.name, "", "s", "haul 1", "try 1", "try", "c c"]
+  mistakes: List<Text> = [rival.name, "", "s", "n", "decoy", "haul 1", "try 1", "try", "c c"]
+  refusal = "Type one of those three."
   asides: List<(Text, Text)> = [
     ("clues", notebook),
     ("c", notebook + hint),
@@ -279,8 +283,9 @@ fn non_answers(you: Neighbor, rival: Neighbor, game: Game) -> List<(Text, Text)>
     ("l", narration.situation_at_dusk(you, game)),
     ("help", commands.help(you)),
     ("?", commands.help(you)),
+    ("d", if rival == :dov or you == :dov { refusal } else { dov_hint }),
   ]
-  asides + mistakes.map(line => (line, "Type one of those three."))
+  asides + mistakes.map(line => (line, refusal))
 }
 
 fn Script.add_your_guesses(
@@ -675,7 +680,7 @@ test "four people play to a shared finale" with scenarios {
     decoy note 2 -3 -2 3 decoy note 3 -3 search 3 3 -1 2 3
     search -3 -1 search 1 search 2 -1 3 3 search 2 3 1 -1 note
     """
-  answers = ["me\nc\nb\nme", "dov\na\nme", "c\nme\nlook\nb\nd", "Bruno\nbruno\nada\nAda"]
+  answers = ["me\nc\nb\nme", "dov\na\nme", "c\nme\nlook\nb\nd\ndov", "Bruno\nbruno\nada\nAda"]
   input = typed_by_four(moves.words().list(), answers)
   with_program(() => {
     output = printed("--seed 2 --players ada,bruno,cleo,dov", input)
@@ -693,7 +698,7 @@ test "four people play to a shared finale" with scenarios {
       (To play this deal again: --seed 2 --players ada,bruno,cleo,dov)
 
       """)
-    expect digest(output) == "486c6da2e6aa665ec8eb47d9c8d8da236cce39fa0cf2497dda1e6e4a5f239a62"
+    expect digest(output) == "e4890feaa2ddb6555d978cea027658b6942e81a198ec2cd2da56c34d52150e8f"
   })
 }
 
@@ -723,7 +728,7 @@ test "nothing that I see before the finale depends on my rivals' loves, notes or
   turns = hauling.words().map(distance => "{try_every_haul}{distance}")
   hauls = turns.map(turn => turn[..])
   pegging = Neighbor.all.map(mover => if mover == you { "note" } else { "decoy" })
-  answers = ["d\nb\nb", "d\na\nd", "a\nb\na", "cleo\na\nb"]
+  answers = ["dov\nb\nb", "dov\na\ndov", "a\nb\na", "cleo\na\nb"]
   other_answers = Neighbor.all.map(who => if who == you { answers[Int(you)] } else { "me\nme\nme" })
   with_program(() => {
     everyone = "--players ada,bruno,cleo,dov"
