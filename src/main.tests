@@ -892,3 +892,17 @@ test "Dov can't answer with d either, and gets no hint about his own name" with 
     expect digest(output) == "669e40d6bd5ac9698d1bf51c7103fd8f774a6d8b781ceeb8c0023e6ead87f4e9"
   })
 }
+
+test "an option that's given twice is an error that names it, and no game starts" with scenarios {
+  repeats: List<(Text, Text)> = [
+    ("--players ada --players cleo", "--players"),
+    ("--players=ada --seed 7 --players ada", "--players"),
+    ("--seed 7 --seed=7", "--seed"),
+    ("--seed 7 --players ada,bruno --seed 8", "--seed"),
+  ]
+  (arguments, option) = repeats[each(0..repeats.size)]
+  with_program(() => {
+    outcome = run_command(arguments)
+    expect outcome.exit_code == 2 and outcome.stdout == "" and outcome.stderr.contains(option)
+  })
+}
