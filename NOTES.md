@@ -32,6 +32,7 @@
 - Ada moves first, whoever plays her. Turns then go clockwise: Bruno, Cleo, Dov.
 - An empty `--players` list, or an empty, unknown or repeated name in it, exits with code 2.
   Spaces around a name don't matter, and a name of only spaces is empty.
+- A repeated option prints nothing on standard output, is named on standard error, and exits with code 2.
 - A seed's deal is the same whoever plays.
 - The closing line gives `--players`, in turn order, unless Ada is the only person.
 - Every list of neighbors, ties included, starts with the reader and goes clockwise.

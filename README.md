@@ -20,6 +20,8 @@ closer also carries everyone else's notes past other windows.
     tmp/main --players cleo        # play from another window
     tmp/main --players ada,cleo    # two people and two computers
 
+Giving `--seed` or `--players` twice is an error, even with the same value.
+
 ## Playing
 
 You have six garments, three notes and twelve turns. Type one move on each line:
@@ -142,8 +144,8 @@ windows are, who plays, whose turn it is, when the game is over and what's left 
 - That the program prints the narration, the notebook and the finale at the right times and nothing
   else, and scores the names that you typed. Whole games are compared with a plain script of them, for
   all fifteen ways to seat people.
-- Reading `--players`, the order of each list of neighbors, the bytes of the wipe, and that nothing
-  you see before the finale depends on a rival's answers.
+- Reading `--players`, refusing a repeated option, the order of each list of neighbors, the bytes of the
+  wipe, and that nothing you see before the finale depends on a rival's answers.
 - That `quit`, the end of the input and Ctrl-C print the same wipe and goodbye, at prompts drawn from
   whole games, and that Ctrl-C does so in a real terminal and ends the program as interrupted.
 - That each free word at dusk shows the right thing and leaves your earlier answers alone, and that

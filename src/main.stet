@@ -103,7 +103,7 @@ fn main() -> u8 {
   // No turn is left on the screen when the program ends, even if the game broke off.
   claim after hand_over(_, _) returned _ { wipe_screen called }
 
-  options = cli.read<Options>("clothesline") catch e { return cli.report(e) }
+  options = cli.read<Options>("clothesline", reject_repeats: true) catch e { return cli.report(e) }
   seed = options.seed else Random.below(1_000_000)
   (exit_code, received) =
     sockets.until_signal([:int], 5s, () => play_and_leave(seed, options.players))
