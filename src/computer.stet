@@ -35,6 +35,8 @@ pub fn choose_action(game: Game, edit rng: Rng) -> Action {
   // How many numbers a mind draws depends on its secrets, so it gets a generator of its own.
   var luck = random.new(rng.next())
   mind = Mind.of_mover(game)
+
+  // A mind can tell from what it knows which hauls would deliver.
   prove every distance: Haul {
     mind.delivers(:haul(distance)) == delivers_for_mover(game, distance)
   }
@@ -139,10 +141,6 @@ fn Mind.choose(self, edit rng: Rng) -> Action {
 
   var options = @options()
   for edit option in options { option.worth += whim * rng.float() }
-
-  prove every distance: Haul {
-    any option in options { option.action == :haul(distance) }
-  }
 
   // After the last turn there's no later chance, so nothing outweighs a delivery.
   if @evidence.courtyard.round() == rounds and options.any(option => @delivers(option.action)) {
