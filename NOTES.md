@@ -1,8 +1,7 @@
 # Notes
 
 ## Open questions about the spec
-- Was `try` meant to mark rivals' notes too? Its ticket marks any "stop that would deliver a note", but
-  that would give away a rival's note and sweetheart, against rules 5 and 9. So it marks only my own.
+None.
 
 ## Rules that must always hold
 1. Garments keep their order and spacing around the loop, however far it is hauled.

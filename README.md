@@ -73,7 +73,7 @@ finale together. `quit` or Ctrl-C, at any prompt, wipes the screen and ends the 
 
 The privacy has limits:
 
-- The others have to look away. Nothing checks who types a name.
+- The others have to look away. Nothing checks who types a name, or stops a player who wants to cheat.
 - A terminal that ignores the wipe hides nothing, and nor does a log of the session.
 - Ctrl-Z, `Ctrl-\`, `kill` and other ways of stopping the program don't wipe the screen, so leave by
   `quit` or Ctrl-C. If you pipe the game into a program such as `tee`, leave by `quit`, since Ctrl-C
