@@ -90,8 +90,13 @@ fn is_command(line: Str) -> Bool {
 
 // Reads a name, "me", or an initial that isn't short for a command.
 pub fn parse_neighbor(line: Str, you: Neighbor) -> Neighbor? {
-  if is_command(line) { return none }
   word = line.trim().lower_ascii()
-  if word == "me" { return you }
-  Neighbor.all.first_where(each => word == each.name or word == each.name.first_bytes(1))
+  named = if word == "me" {
+    you
+  } else {
+    try Neighbor.all.first_where(each => word == each.name or word == each.name.first_bytes(1))
+  }
+
+  // This comes last, so that a huge line is never split into words.
+  if is_command(line) { none } else { named }
 }
