@@ -1,7 +1,9 @@
 # Notes
 
 ## Open questions about the spec
-None.
+- Does rule 14 cover a game that's piped into another program, such as `tee`? Ctrl-C stops that program
+  too, so the wipe is printed but never reaches the screen. Getting it there would mean writing to the
+  terminal directly, which `quit` doesn't do. So README.md gives it as a limit.
 
 ## Rules that must always hold
 1. Garments keep their order and spacing around the loop, however far it is hauled.
