@@ -1,10 +1,9 @@
 // These tests run the real main on a simulated machine.
-import codec
-import sha256
 import server/scenarios { HostProcess, becomes_true, run_command, start_command }
 import ./courtyard
 import ./game { Action }
 import ./sample_games { random_action }
+import ./transcripts { saved_transcript, wipe }
 
 fn with_program(scene: fn()) { scenarios.run(main, autostart: false, scene) }
 
@@ -140,8 +139,7 @@ test "look at dusk shows the line, and your earlier answers stand" with scenario
     expect after_first_question(hesitant, seed: 3)
       == "{view}\n{about_bruno}\n{dov_hint}\n{about_bruno}\n"
         + "{about_cleo}\n{about_dov}\n{view}\n{about_dov}"
-    expect digest(transcript(hesitant, seed: 3))
-      == "38e2bf46b440344e8b9d137521439cfb6f313548f4478ec227e5d2e9bc9135df"
+    expect transcript(hesitant, seed: 3) == saved_transcript("look_at_dusk")
   })
 }
 
@@ -316,7 +314,6 @@ fn Script.add_your_guesses(
 }
 
 const hide = "Press Enter to hide your turn."
-const wipe = "\u{1b}[H\u{1b}[2J\u{1b}[3J"
 
 fn handover(you: Neighbor) -> Text {
   "Pass the keyboard to {you.title}. {you.title}, type your name."
@@ -524,134 +521,27 @@ test "a game with no seed gets a new one, which plays it again" with scenarios {
   })
 }
 
-// The games from the ticket "Let up to four people play at one keyboard". The longest transcripts
-// are given by their SHA-256.
-fn digest(text: Str) -> Text { codec.hex(sha256.sha256(text)) }
-
 test "Ada alone plays the game that there has always been" with scenarios {
   input = "note\n3\nsearch\ndecoy\n" + "1\n".repeat(12) + "me\nBruno\nCleo\n"
   with_program(() => {
     output = printed("--seed 7 --players Ada", input)
     expect output == transcript(input)
-    expect digest(output) == "27182daaf6dec2c5af23ba1ce392483277bac57d406da2140b7c44838e56c0a2"
+    expect output == saved_transcript("ada_alone")
   })
 }
 
 test "Cleo alone needs no handover, and hears of the moves before hers" with scenarios {
-  expected = """
-    NOTES ON THE CLOTHESLINE
-
-    {commands.help(:cleo)}
-
-    Ada pegs up a shirt.
-    Bruno pegs up a shirt.
-
-    === Round 1 of 12 ===
-                   [ Ada ]                      [ Bruno ]
-       .----+---->----+---->----+---->----+---->----+---->----+----.
-                   A:shirt                       B:shirt
-      (O)                                                         (O)
-
-       '----+----<----+----<----+----<----+----<----+----<----+----'
-                   [ Dov ]                       [ YOU ]
-    You love Ada. Delivered: 0. Left to peg: 6 garments, 3 notes.
-    Your move? (note, decoy, haul N, search)
-    Where they have hauled their own laundry (and in which round):
-      Dov
-        to you:   nothing
-        to Ada:   nothing
-        to Bruno: nothing
-      Ada
-        to you:   nothing
-        to Dov:   nothing
-        to Bruno: nothing
-      Bruno
-        to you:   nothing
-        to Dov:   nothing
-        to Ada:   nothing
-    You haven't searched anything.
-    Your move? (note, decoy, haul N, search)
-    Nothing hangs outside your window.
-    Your move? (note, decoy, haul N, search)
-    {commands.help(:cleo)}
-    Your move? (note, decoy, haul N, search)
-    You close your shutters, and everyone keeps their secrets.
-    (To play this deal again: --seed 4 --players cleo)
-
-    """
   input = "clues\nsearch\nhelp\nquit\n"
-  expect_script("--seed 4 --players cleo", Script { input, output: expected })
+  with_program(() => {
+    expect printed("--seed 4 --players cleo", input) == saved_transcript("cleo_alone")
+  })
 }
 
 test "Ada and Dov each hear of the computers' moves on their own turn" with scenarios {
-  expected = """
-    NOTES ON THE CLOTHESLINE
-
-    Pass the keyboard to Ada. Ada, type your name.
-    {commands.help(:ada)}
-
-    === Round 1 of 12 ===
-                   [ YOU ]                      [ Bruno ]
-       .----+---->----+---->----+---->----+---->----+---->----+----.
-
-      (O)                                                         (O)
-
-       '----+----<----+----<----+----<----+----<----+----<----+----'
-                   [ Dov ]                       [ Cleo ]
-    You love Bruno. Delivered: 0. Left to peg: 6 garments, 3 notes.
-    Your move? (note, decoy, haul N, search)
-    You peg up a shirt.
-    Press Enter to hide your turn.
-    {wipe}
-    Pass the keyboard to Dov. Dov, type your name.
-    {commands.help(:dov)}
-
-    Ada pegs up a shirt.
-    Bruno pegs up a shirt.
-    Cleo pegs up a shirt.
-
-    === Round 1 of 12 ===
-                   [ Ada ]                      [ Bruno ]
-       .----+---->----+---->----+---->----+---->----+---->----+----.
-                   A:shirt                       B:shirt
-      (O)                                                         (O)
-                                                 C:shirt
-       '----+----<----+----<----+----<----+----<----+----<----+----'
-                   [ YOU ]                       [ Cleo ]
-    You love Cleo. Delivered: 0. Left to peg: 6 garments, 3 notes.
-    Your move? (note, decoy, haul N, search)
-    You haul +3.
-        Cleo's shirt stops at your window
-        Ada's shirt stops at Bruno's window
-        Bruno's shirt stops at Cleo's window
-    Press Enter to hide your turn.
-    {wipe}
-    Pass the keyboard to Ada. Ada, type your name.
-    Bruno pegs up a shirt.
-    Cleo pegs up a shirt.
-    Dov hauls +3.
-        your shirt stops at Bruno's window
-        Bruno's shirt stops at Cleo's window
-        Cleo's shirt stops at Dov's window
-      * Unseen, your note slips in at Bruno's window. Delivered!
-
-    === Round 2 of 12 ===
-                   [ YOU ]                      [ Bruno ]
-       .----+---->----+---->----+---->----+---->----+---->----+----.
-                                                 my:shirt
-      (O)                                                         (O)
-                   C:shirt                       B:shirt
-       '----+----<----+----<----+----<----+----<----+----<----+----'
-                   [ Dov ]                       [ Cleo ]
-    You love Bruno. Delivered: 1. Left to peg: 5 garments, 2 notes.
-    Your move? (note, decoy, haul N, search)
-    {wipe}
-    You close your shutters, and everyone keeps their secrets.
-    (To play this deal again: --seed 4 --players ada,dov)
-
-    """
   input = "ada\nnote\n\ndov\nhaul +3\n\nada\nquit\n"
-  expect_script("--seed 4 --players Dov,ada", Script { input, output: expected })
+  with_program(() => {
+    expect printed("--seed 4 --players Dov,ada", input) == saved_transcript("ada_and_dov")
+  })
 }
 
 test "four people stumble through their handovers, and Dov reads Ada's note" with scenarios {
@@ -663,7 +553,7 @@ test "four people stumble through their handovers, and Dov reads Ada's note" wit
     expect screens[0].count(handover(:ada)) == 5 and screens[1].count(handover(:bruno)) == 3
     expect screens[3].ends_with("  * A note! Ada is in love with Bruno.\n{hide}\n")
     expect screens[4].contains("  * Your note was in it! It has been read, and will never arrive.")
-    expect digest(output) == "2f98b9ce1a2deb480848d2321c070ef3e30d509a654368dbc1037bd1588f7c4b"
+    expect output == saved_transcript("stumbling_handovers")
   })
 }
 
@@ -698,7 +588,7 @@ test "four people play to a shared finale" with scenarios {
       (To play this deal again: --seed 2 --players ada,bruno,cleo,dov)
 
       """)
-    expect digest(output) == "e4890feaa2ddb6555d978cea027658b6942e81a198ec2cd2da56c34d52150e8f"
+    expect output == saved_transcript("shared_finale")
   })
 }
 
@@ -749,7 +639,7 @@ test "try shows the sign, and says how to type a distance" with scenarios {
     expect replies[1] == "If you haul +2:\n    nothing would stop at a window\n"
     expect replies[2] == "If you haul -3:\n    nothing would stop at a window\n"
     expect replies[3..8].all(reply => reply == advice)
-    expect digest(output) == "d6e1cc550458fff346f9f9d347c8371967ceee02ddfd4deb7d9e418e69168c91"
+    expect output == saved_transcript("mistyped_tries")
   })
 }
 
@@ -769,7 +659,7 @@ test "Ada tries her last hauls before she makes them, but can't try one at dusk"
       """)
     expect after_first_question(input)
       == "Type one of those three.\n{about_bruno}\n{about_cleo}\n{about_dov}"
-    expect digest(output) == "72114a17c763cdff9d37149ee3e5c4b279ec49d3ba07b522054f409b7a61fe55"
+    expect output == saved_transcript("last_tries")
   })
 }
 
@@ -781,7 +671,7 @@ test "Ada's shirt would deliver its note the first time round, and not again" wi
     screens = output.split_text("{wipe}\n").list()
     expect screens[4].contains("your shirt would stop at Bruno's window, delivering a note\n")
     expect screens[8].contains("your shirt would stop at Bruno's window\n")
-    expect digest(output) == "89169d966d37b3aaa365627ea8be6cd547a7062ce3338912feb47b5950c97a18"
+    expect output == saved_transcript("try_after_delivery")
   })
 }
 
@@ -793,7 +683,7 @@ test "Cleo tries three hauls, and only the one to her sweetheart would deliver" 
     output = printed("--seed 4 --players ada,bruno,cleo,dov", input)
     expect output.contains("your shirt would stop at Ada's window, delivering a note\n")
     expect output.count("delivering a note") == 1
-    expect digest(output) == "44f694c6e6569aaa244d5146ae918ee3d2c41cf2b3a62ef59d0dbd717944655e"
+    expect output == saved_transcript("cleos_tries")
   })
 }
 
@@ -803,7 +693,7 @@ test "between turns, try is a line like any other" with scenarios {
     output = printed("--seed 4 --players ' Dov , ada'", input)
     expect output.contains("{handover(:ada)}\n{handover(:ada)}\n")
     expect output.contains("{hide}\n{wipe}\n{handover(:dov)}\n{handover(:dov)}\n")
-    expect digest(output) == "231dd7c695472113c3b990af559c51b7ac52ae4df15e22daea4e409f5e14b7b0"
+    expect output == saved_transcript("try_between_turns")
   })
 }
 
@@ -850,7 +740,7 @@ test "Dov delivers the note in his scarf with the game's last move" with scenari
     output = transcript("1\n".repeat(12) + "me\nme\nme\n", seed: 695)
     last_round = output.cut_text("=== Round 12").1 else panic("the game broke off")
     expect last_round.contains("Dov hauls +1.\n    Dov's scarf stops at your window\n")
-    expect digest(output) == "3768cd5b8870cd5c31e00fb97dd1d303a227a6c54a4e73ecfa5343b6be736b31"
+    expect output == saved_transcript("dovs_last_move")
   })
 }
 
@@ -858,7 +748,7 @@ test "Bruno delivers on his last turn too, though two more moves follow" with sc
   with_program(() => {
     output = transcript("1\n".repeat(12) + "me\na\nb\n", seed: 420)
     expect output.contains("in the scarf, delivered in round 12 by Bruno's haul")
-    expect digest(output) == "a3b1dcab37c390014011d78ff7ac9e036c77fa0438a2a1df8ac980b8e6f1ea3b"
+    expect output == saved_transcript("brunos_last_move")
   })
 }
 
@@ -879,8 +769,7 @@ test "a stray d at dusk costs no guess, and says how to name Dov if he's a choic
       Type one of those three.
       {about_dov}
       """
-    expect digest(transcript(input))
-      == "a935a5387ee4ec18e94e185ddff48250d83fa3d47987a76491f4151006fa6d70"
+    expect transcript(input) == saved_transcript("stray_d")
   })
 }
 
@@ -889,7 +778,7 @@ test "Dov can't answer with d either, and gets no hint about his own name" with 
   with_program(() => {
     output = printed("--seed 187 --players dov", input)
     expect output.count("Type one of those three.") == 8 and not output.contains(dov_hint)
-    expect digest(output) == "669e40d6bd5ac9698d1bf51c7103fd8f774a6d8b781ceeb8c0023e6ead87f4e9"
+    expect output == saved_transcript("dov_types_d")
   })
 }
 
