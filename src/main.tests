@@ -1,9 +1,11 @@
 // These tests run the real main on a simulated machine.
 import server/scenarios { HostProcess, becomes_true, run_command, start_command }
-import ./courtyard
-import ./game { Action }
-import ./sample_games { random_action }
-import ./transcripts { saved_transcript, wipe }
+import ./script { groups, option_for, options_to_replay, random_script }
+import ./transcripts { saved_transcript }
+import ./wording {
+  about_bruno, about_cleo, about_dov, cleo_hint, dov_hint, goodbye, handover_prompt, hide,
+  not_a_choice, wipe, your_move,
+}
 
 fn with_program(scene: fn()) { scenarios.run(main, autostart: false, scene) }
 
@@ -42,7 +44,7 @@ test "mistakes and free commands cost neither a turn nor a guess" with scenarios
     clumsy = "\ndance\nhaul 4\nsearch\nhelp\nlook\nclues\n{twelve_moves}bruno\nzed\nme\ndov\nb\n"
     expect ending(clumsy) == ending(twelve_moves + "me\ndov\nb\n")
     expect transcript(clumsy).contains("\nNothing hangs outside your window.\n")
-    expect transcript(clumsy).count("Type one of those three.") == 2
+    expect transcript(clumsy).count(not_a_choice) == 2
     expect transcript(clumsy).count("Where they have hauled") == 2
   })
 }
@@ -65,12 +67,6 @@ test "c at dusk doesn't spend a guess on Cleo" with scenarios {
     expect ending(moves + "c\nme\nBruno\nCleo\n") == ending(moves + "me\nBruno\nCleo\n")
   })
 }
-
-const about_bruno = "Who does Bruno love? (me, Cleo, Dov)"
-const about_cleo = "Who does Cleo love? (me, Bruno, Dov)"
-const about_dov = "Who does Dov love? (me, Bruno, Cleo)"
-const cleo_hint = "To name Cleo, type her name in full."
-const dov_hint = "To name Dov, type his name in full."
 
 // All that's printed after the first question at dusk, as far as any finale.
 fn after_first_question(input: Str, seed: Int = 7) -> Text {
@@ -159,16 +155,14 @@ test "a move is no answer at dusk, and you can still quit" with scenarios {
   with_program(() => {
     moves = "note\n" + "3\n".repeat(3) + "-1\n".repeat(8)
     answers = "search\nhaul 1\nn\nclues please\n\nb\nl\nme\n?\nquit\n"
-    refusals = "Type one of those three.\n{about_bruno}\n".repeat(6)
+    refusals = "{not_a_choice}\n{about_bruno}\n".repeat(6)
     expect after_first_question(moves + answers, seed: 5) == refusals + """
       {view}
       {about_bruno}
       {about_cleo}
       {commands.help(:ada)}
       {about_cleo}
-      You close your shutters, and everyone keeps their secrets.
-      (To play this deal again: --seed 5)
-
+      {goodbye("--seed 5")}
       """
   })
 }
@@ -182,8 +176,7 @@ test "leaving early reveals nothing" with scenarios {
       twelve_moves + "quit\na\na\na\n",
     ]
     for input in inputs {
-      expect transcript(input)
-        .ends_with("keeps their secrets.\n(To play this deal again: --seed 7)\n")
+      expect transcript(input).ends_with(goodbye("--seed 7"))
       expect not transcript(input).contains("The washing comes in")
     }
   })
@@ -204,220 +197,30 @@ test "a seed has to be a number" with scenarios {
   with_program(() => { expect run_command("--seed soon").exit_code == 2 })
 }
 
-// A game that's played without main: what's typed in it, and all that should be printed.
-data Script { input: Text = "", output: Text = "", prompts: List<Prompt> = [] }
-
-// How much of a script has been typed and printed when it waits for a line.
-data Prompt { typed: Size, printed: Size }
-
-fn Script.print(edit self, text: Str) { @output.add("{text}\n") }
-
-fn Script.answer(edit self, question: Str, line: Str) {
-  @print(question)
-  @prompts.push(Prompt { typed: @input.size, printed: @output.size })
-  @input.add("{line}\n")
-}
-
-const your_move = "Your move? (note, decoy, haul N, search)"
-
-table typed(action: Action) -> Text {
-  :peg_note       => "note"
-  :peg_decoy      => "decoy"
-  :haul(distance) => "haul {distance}"
-  :search         => "search"
-}
-
-// Tries random moves until one is allowed, with free commands and typing mistakes among them.
-fn Script.add_your_turn(edit self, you: Neighbor, edit game: Game, edit whim: Rng) {
-  @print(narration.situation(you, game))
-  distance = courtyard.hauls[whim.below(courtyard.hauls.size)]
-  asides: List<(Text, Text)> = [
-    ("try {distance}", narration.preview(you, game, distance)),
-    ("try 4", commands.Mistake.bad_try.advice),
-    ("clues", clues(you, evidence_for(you, game))),
-    ("look", narration.situation(you, game)),
-    ("help", commands.help(you)),
-    ("haul 4", commands.Mistake.bad_distance.advice),
-    ("dance", commands.Mistake.unknown_word.advice),
-  ]
-  loop {
-    if asides.get(whim.below(2 * asides.size)) is some((line, reply)) {
-      @answer(your_move, line)
-      @print(reply)
-    }
-
-    action = random_action(edit whim)
-    @answer(your_move, typed(action))
-    game.play(action) catch refusal {
-      @print(commands.explain(refusal))
-      continue
-    }
-
-    return
-  }
-}
-
-// The word in any letter case, with any spaces around it.
-fn typed_loosely(word: Str, edit whim: Rng) -> Text {
-  spaces = ["", " ", "\t  "]
-  var line: Text = spaces[whim.below(3)]
-  for letter in word.chars {
-    line.push_char(if whim.chance(0.5) { letter.upper_ascii() } else { letter })
-  }
-
-  line + spaces[whim.below(3)]
-}
-
-// Lines that don't answer whom the rival loves, and what each prints.
-fn non_answers(you: Neighbor, rival: Neighbor, game: Game) -> List<(Text, Text)> {
-  notebook = clues(you, evidence_for(you, game))
-  hint = if rival == :cleo or you == :cleo { "" } else { "\n{cleo_hint}" }
-  mistakes: List<Text> = [rival.name, "", "s", "n", "decoy", "haul 1", "try 1", "try", "c c"]
-  refusal = "Type one of those three."
-  asides: List<(Text, Text)> = [
-    ("clues", notebook),
-    ("c", notebook + hint),
-    ("look", narration.situation_at_dusk(you, game)),
-    ("l", narration.situation_at_dusk(you, game)),
-    ("help", commands.help(you)),
-    ("?", commands.help(you)),
-    ("d", if rival == :dov or you == :dov { refusal } else { dov_hint }),
-  ]
-  asides + mistakes.map(line => (line, refusal))
-}
-
-fn Script.add_your_guesses(
-  edit self,
-  you: Neighbor,
-  game: Game,
-  edit guesses: Guesses,
-  edit whim: Rng,
-) {
-  @print("\n=== Dusk: who loves whom? ===")
-  @print(clues(you, evidence_for(you, game)))
-  rivals = [1, 2, 3].map(step => Neighbor.all[(Int(you) + step) % 4])
-  for rival in rivals {
-    others = rivals.filter(other => other != rival)
-    question = "Who does {rival.title} love? (me, {others[0].title}, {others[1].title})"
-    var delays = non_answers(you, rival, game)
-    whim.shuffle(edit delays)
-    for (word, reply) in delays.first_items(whim.below(delays.size + 1)) {
-      @answer(question, typed_loosely(word, edit whim))
-      @print(reply)
-    }
-
-    named = rival.rivals()[whim.below(3)]
-    name = if named == you and whim.chance(0.5) { "me" } else { named.name }
-    @answer(question, typed_loosely(name, edit whim))
-    guesses.record(you, rival, named)
-  }
-}
-
-const hide = "Press Enter to hide your turn."
-
-fn handover(you: Neighbor) -> Text {
-  "Pass the keyboard to {you.title}. {you.title}, type your name."
-}
-
-// A line that would mean something at another prompt, or is nearly your name.
-fn stray_line(you: Neighbor, edit whim: Rng) -> Text {
-  words: List<Text> = ["", "look", "clues", "help", "me", "note", "haul 1", "try 1", "quit now"]
-  near_misses: List<Text> = [you.name.first_bytes(1), you.name.first_bytes(2), "{you.name} x"]
-  lines = words + near_misses + you.rivals().map(rival => "{rival.name}")
-  lines[whim.below(lines.size)]
-}
-
-fn Script.add_handover(edit self, you: Neighbor, edit whim: Rng) {
-  while whim.chance(0.4) { @answer(handover(you), stray_line(you, edit whim)) }
-  @answer(handover(you), typed_loosely(you.name, edit whim))
-}
-
-fn Script.add_hiding(edit self, edit whim: Rng) {
-  @answer(hide, stray_line(:ada, edit whim))
-  @print(wipe)
-}
-
-// The seed's first draw is the deal, and the rest are the computers' luck. The people are in turn
-// order, and each has a pile of what they have yet to be told, written as each move is made.
-fn random_script(seed: Int, people: [Neighbor]) -> Script {
-  var rng = random.new(seed), whim = random.stream(seed, 1), script = Script {}
-  var game = Game.new(possible_sweethearts()[rng.below(9)]), guesses = Guesses.new()
-  var untold = Neighbor.all.map(you => commands.help(you) + if you == :ada { "\n" } else { "\n\n" })
-  are_several = people.size > 1
-  script.print("NOTES ON THE CLOTHESLINE\n")
-  for turn in 0..48 {
-    mover = Neighbor.all[turn % 4]
-    if people.has(mover) {
-      if are_several { script.add_handover(mover, edit whim) }
-      script.output.add(replace(edit untold[Int(mover)], ""))
-      script.add_your_turn(mover, edit game, edit whim)
-      script.print(narration.account(mover, game, turn))
-      if are_several { script.add_hiding(edit whim) }
-    } else {
-      game.play(computer.choose_action(game, edit rng))
-    }
-
-    for rival in mover.rivals() {
-      untold[Int(rival)].add("{narration.account(rival, game, turn)}\n")
-    }
-  }
-
-  for guesser in Neighbor.all {
-    if people.has(guesser) {
-      if are_several { script.add_handover(guesser, edit whim) }
-      script.output.add(untold[Int(guesser)])
-      script.add_your_guesses(guesser, game, edit guesses, edit whim)
-      if are_several { script.add_hiding(edit whim) }
-    } else {
-      for rival in guesser.rivals() {
-        guesses.record(guesser, rival, computer.guess(guesser, rival, game))
-      }
-    }
-  }
-
-  script.print(finale(if are_several { none } else { people[0] }, game, guesses))
-  seats = if people == [:ada] { "" } else { " --players {option_for(people)}" }
-  script.print("(To play this deal again: --seed {seed}{seats})")
-  script
-}
-
-fn option_for(people: [Neighbor]) -> Text { people.map(person => person.name).join(",") }
-
-fn expect_script(arguments: Str, script: Script) {
-  with_program(() => {
-    outcome = run_command(arguments, input: script.input)
-    expect outcome.exit_code == 0 and outcome.stderr == ""
-    expect outcome.stdout == script.output
-  })
-}
-
 test "whole games print just what a plain script of them does" with scenarios {
   set_time_limit(120s)
   seed = each(0..27)
-  expect_script("--seed {seed}", random_script(seed, [:ada]))
+  script = random_script(seed, [:ada])
+  with_program(() => {
+    expect printed("--seed {seed}", script.input) == script.output
+  })
 }
 
 test "so do one person's games from any window" with scenarios {
   set_time_limit(120s)
   (you, seed) = (each(Neighbor.all), each(0..5))
-  expect_script("--seed {seed} --players {you.title}", random_script(seed, [you]))
-}
-
-// The eleven ways to seat two or more people.
-fn groups() -> List<List<Neighbor>> {
-  List
-    .filled_by(16, seats => Neighbor.all.filter(neighbor => ((seats >> Int(neighbor)) & 1) == 1))
-    .filter(people => people.size > 1)
+  script = random_script(seed, [you])
+  arguments = "--seed {seed} --players {you.title}"
+  with_program(() => { expect printed(arguments, script.input) == script.output })
 }
 
 test "and so do the games of any group, with each turn between a name and a wipe" with scenarios {
   set_time_limit(120s)
   group = each(0..11)
   (people, seed) = (groups()[group], 2 * group + each(0..2))
-  expect_script(
-    "--seed {seed} --players {option_for(people.reversed())}",
-    random_script(seed, people),
-  )
+  script = random_script(seed, people)
+  arguments = "--seed {seed} --players {option_for(people.reversed())}"
+  with_program(() => { expect printed(arguments, script.input) == script.output })
 }
 
 test "with several people, leaving at any prompt wipes the screen first" with scenarios {
@@ -425,32 +228,23 @@ test "with several people, leaving at any prompt wipes the screen first" with sc
   turns = "bruno\n1\n\ndov\n1\n\n".repeat(12)
   last_turn = turns + "bruno\nme\nme\nme\n\ndov\nme\nme\nme\n"
   stops: List<(Text, Text)> = [
-    ("", handover(:bruno)),
+    ("", handover_prompt(:bruno)),
     ("bruno\n", your_move),
     ("bruno\nnote\n", hide),
-    ("bruno\nnote\n\n", handover(:dov)),
-    (turns, handover(:bruno)),
+    ("bruno\nnote\n\n", handover_prompt(:dov)),
+    (turns, handover_prompt(:bruno)),
     (turns + "bruno\nme\n", "Who does Dov love? (me, Cleo, Ada)"),
     (last_turn, hide),
   ]
   (input, prompt) = stops[each(0..stops.size)]
   leaving = each("", " QUIT \nbruno\n\n")
   with_program(() => {
-    outcome = run_command("--seed 7 --players bruno,dov", input: input + leaving)
-    expect outcome.exit_code == 0 and outcome.stderr == ""
-    expect outcome.stdout.ends_with("""
-      {prompt}
-      {wipe}
-      You close your shutters, and everyone keeps their secrets.
-      (To play this deal again: --seed 7 --players bruno,dov)
-
-      """)
+    options = "--seed 7 --players bruno,dov"
+    expect printed(options, input + leaving).ends_with("{prompt}\n{wipe}\n{goodbye(options)}")
   })
 }
 
 type Leaving = quit | end_of_input | ctrl_c
-
-const farewell = "You close your shutters, and everyone keeps their secrets."
 
 test "every way of leaving, at any prompt of any game, prints only the wipe and the goodbye"
     with scenarios {
@@ -465,8 +259,7 @@ test "every way of leaving, at any prompt of any game, prints only the wipe and 
   prompt = script.prompts[each(whim.below(script.prompts.size), script.prompts.size - 1)]
   next_line = script.input[prompt.typed..].cut('\n').0
   hiding = if people.size > 1 { "{wipe}\n" } else { "" }
-  closing_line = script.output.lines().last() else panic("nothing was printed")
-  expected = "{script.output[..prompt.printed]}{hiding}{farewell}\n{closing_line}\n"
+  expected = "{script.output[..prompt.printed]}{hiding}{goodbye(options_to_replay(seed, people))}"
   with_program(() => {
     for leaving in Leaving.all {
       process = start_command("--seed {seed} --players {option_for(people)}")
@@ -492,12 +285,15 @@ test "every way of leaving, at any prompt of any game, prints only the wipe and 
 test "a turn isn't shown until its name is typed, or wiped until Enter" with scenarios {
   with_program(() => {
     process = start_command("--seed 7 --players cleo,dov")
-    opening = "NOTES ON THE CLOTHESLINE\n\n{handover(:cleo)}\n"
+    opening = "NOTES ON THE CLOTHESLINE\n\n{handover_prompt(:cleo)}\n"
     expect becomes_true(1s, () => process.stdout() == opening)
     process.type_text("cleo\nnote\n")
     expect becomes_true(1s, () => process.stdout().ends_with("You peg up a shirt.\n{hide}\n"))
     process.type_text("\n")
-    expect becomes_true(1s, () => process.stdout().ends_with("{hide}\n{wipe}\n{handover(:dov)}\n"))
+    expect becomes_true(
+      1s,
+      () => process.stdout().ends_with("{hide}\n{wipe}\n{handover_prompt(:dov)}\n"),
+    )
     process.close_input()
     expect process.wait_for_exit(1s) == 0
   })
@@ -550,7 +346,8 @@ test "four people stumble through their handovers, and Dov reads Ada's note" wit
   with_program(() => {
     output = printed("--seed 2 --players ada,bruno,cleo,dov", input)
     screens = output.split_text("{wipe}\n").list()
-    expect screens[0].count(handover(:ada)) == 5 and screens[1].count(handover(:bruno)) == 3
+    expect screens[0].count(handover_prompt(:ada)) == 5
+      and screens[1].count(handover_prompt(:bruno)) == 3
     expect screens[3].ends_with("  * A note! Ada is in love with Bruno.\n{hide}\n")
     expect screens[4].contains("  * Your note was in it! It has been read, and will never arrive.")
     expect output == saved_transcript("stumbling_handovers")
@@ -596,7 +393,11 @@ test "four people play to a shared finale" with scenarios {
 fn seen_by(you: Neighbor, output: Str) -> List<Text> {
   screens = output.split_text("{wipe}\n").list()
   screens[..screens.size - 1].map(screen => {
-    if screen.contains(handover(you)) { "{screen}" } else { "{screen.cut_text("your name.\n").0}" }
+    if screen.contains(handover_prompt(you)) {
+      "{screen}"
+    } else {
+      "{screen.cut_text("your name.\n").0}"
+    }
   })
 }
 
@@ -657,8 +458,7 @@ test "Ada tries her last hauls before she makes them, but can't try one at dusk"
           Cleo's scarf stops at your window
           Dov's scarf stops at Bruno's window
       """)
-    expect after_first_question(input)
-      == "Type one of those three.\n{about_bruno}\n{about_cleo}\n{about_dov}"
+    expect after_first_question(input) == "{not_a_choice}\n{about_bruno}\n{about_cleo}\n{about_dov}"
     expect output == saved_transcript("last_tries")
   })
 }
@@ -691,8 +491,8 @@ test "between turns, try is a line like any other" with scenarios {
   input = "try 1\nada\ntry -1\ndecoy\ntry 1\ntry -2\ndov\ntry +1\nquit\n"
   with_program(() => {
     output = printed("--seed 4 --players ' Dov , ada'", input)
-    expect output.contains("{handover(:ada)}\n{handover(:ada)}\n")
-    expect output.contains("{hide}\n{wipe}\n{handover(:dov)}\n{handover(:dov)}\n")
+    expect output.contains("{handover_prompt(:ada)}\n{handover_prompt(:ada)}\n")
+    expect output.contains("{hide}\n{wipe}\n{handover_prompt(:dov)}\n{handover_prompt(:dov)}\n")
     expect output == saved_transcript("try_between_turns")
   })
 }
@@ -713,7 +513,7 @@ fn printed_after_ctrl_c(process: HostProcess, shown: Str) -> Text {
 test "Ctrl-C wipes Ada's turn, a handover or a question at dusk, and says goodbye" with scenarios {
   stops: List<(Text, Text)> = [
     ("ada\n", your_move),
-    ("", handover(:ada)),
+    ("", handover_prompt(:ada)),
     ("ada\n1\n", hide),
     ("ada\n1\n\nbruno\n1\n\n".repeat(12) + "ada\n", about_bruno),
   ]
@@ -722,7 +522,7 @@ test "Ctrl-C wipes Ada's turn, a handover or a question at dusk, and says goodby
     process = start_command("--seed 7 --players ada,bruno")
     process.type_text(input)
     expect printed_after_ctrl_c(process, "{prompt}\n")
-      == "{wipe}\n{farewell}\n(To play this deal again: --seed 7 --players ada,bruno)\n"
+      == "{wipe}\n" + goodbye("--seed 7 --players ada,bruno")
   })
 }
 
@@ -730,8 +530,7 @@ test "Ctrl-C after half a line gets no advice, and one person gets no wipe" with
   with_program(() => {
     process = start_command("--seed 7")
     process.type_text("hau")
-    expect printed_after_ctrl_c(process, "{your_move}\n")
-      == "{farewell}\n(To play this deal again: --seed 7)\n"
+    expect printed_after_ctrl_c(process, "{your_move}\n") == goodbye("--seed 7")
   })
 }
 
@@ -758,7 +557,7 @@ test "a stray d at dusk costs no guess, and says how to name Dov if he's a choic
     expect after_first_question(input) == """
       {dov_hint}
       {about_bruno}
-      Type one of those three.
+      {not_a_choice}
       {about_bruno}
       {dov_hint}
       {about_bruno}
@@ -766,7 +565,7 @@ test "a stray d at dusk costs no guess, and says how to name Dov if he's a choic
       {dov_hint}
       {about_cleo}
       {about_dov}
-      Type one of those three.
+      {not_a_choice}
       {about_dov}
       """
     expect transcript(input) == saved_transcript("stray_d")
@@ -777,7 +576,7 @@ test "Dov can't answer with d either, and gets no hint about his own name" with 
   input = "note\n-2\nnote\n1\n" + "2\n".repeat(14) + "d\ndov\nD\nme\na\n"
   with_program(() => {
     output = printed("--seed 187 --players dov", input)
-    expect output.count("Type one of those three.") == 8 and not output.contains(dov_hint)
+    expect output.count(not_a_choice) == 8 and not output.contains(dov_hint)
     expect output == saved_transcript("dov_types_d")
   })
 }

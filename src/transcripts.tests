@@ -1,7 +1,7 @@
 // All that some games print, from the owner's cases. Each is a file in transcripts/.
-const files = embed "transcripts/"
+import ./wording { wipe }
 
-pub const wipe = "\u{1b}[H\u{1b}[2J\u{1b}[3J"
+const files = embed "transcripts/"
 
 // The files spell a wipe as <wipe>, so that reading one doesn't clear your screen.
 pub fn saved_transcript(name: Str) -> Text {
