@@ -1,42 +1,28 @@
 // These tests run the real main on a simulated machine.
-import server/scenarios { HostProcess, becomes_true, run_command, start_command }
-import ./script { groups, option_for, options_to_replay, random_script }
+import server/scenarios { becomes_true, run_command, start_command }
+import ./script { groups, option_for, random_script }
 import ./transcripts { saved_transcript }
 import ./wording {
   about_bruno, about_cleo, about_dov, cleo_hint, dov_hint, goodbye, handover_prompt, hide,
   not_a_choice, wipe, your_move,
 }
 
-fn with_program(scene: fn()) { scenarios.run(main, autostart: false, scene) }
+pub fn with_program(scene: fn()) { scenarios.run(main, autostart: false, scene) }
 
-const twelve_moves: Text = "note\n" + "haul 1\n".repeat(11)
+pub const twelve_moves: Text = "note\n" + "haul 1\n".repeat(11)
 const try_every_haul = "try -3\ntry -2\ntry -1\ntry 1\ntry 2\ntry 3\n"
 
-fn printed(arguments: Str, input: Str) -> Text {
+pub fn printed(arguments: Str, input: Str) -> Text {
   outcome = run_command(arguments, input: input)
   expect outcome.exit_code == 0 and outcome.stderr == ""
   outcome.stdout
 }
 
-fn transcript(input: Str, seed: Int = 7) -> Text { printed("--seed {seed}", input) }
+pub fn transcript(input: Str, seed: Int = 7) -> Text { printed("--seed {seed}", input) }
 
 fn ending(input: Str, seed: Int = 7) -> Text {
   output = transcript(input, seed)
   output.cut_text("The washing comes in").1 else panic("the game didn't reach its finale")
-}
-
-test "a seed repeats a whole game" with scenarios {
-  with_program(() => {
-    output = transcript(twelve_moves + "me\ndov\nb\n")
-    expect output.count("=== Round") == 12
-    expect output.count(" guessed it.") + output.count(" wrongly ") == 12
-
-    // In this deal Bruno loves you, Cleo loves Bruno and Dov loves Cleo.
-    expect output.count("You guessed it.") == 1
-    expect output.contains("You wrongly suspected Dov.")
-    expect output.contains("You wrongly suspected Bruno.")
-    expect output == transcript(twelve_moves + "me\ndov\nb\n")
-  })
 }
 
 test "mistakes and free commands cost neither a turn nor a guess" with scenarios {
@@ -167,21 +153,6 @@ test "a move is no answer at dusk, and you can still quit" with scenarios {
   })
 }
 
-test "leaving early reveals nothing" with scenarios {
-  with_program(() => {
-    inputs: List<Text> = [
-      "",
-      "quit\n" + twelve_moves,
-      twelve_moves,
-      twelve_moves + "quit\na\na\na\n",
-    ]
-    for input in inputs {
-      expect transcript(input).ends_with(goodbye("--seed 7"))
-      expect not transcript(input).contains("The washing comes in")
-    }
-  })
-}
-
 test "each question is printed before its answer is read" with scenarios {
   with_program(() => {
     process = start_command("")
@@ -191,10 +162,6 @@ test "each question is printed before its answer is read" with scenarios {
     process.close_input()
     expect process.wait_for_exit(1s) == 0
   })
-}
-
-test "a seed has to be a number" with scenarios {
-  with_program(() => { expect run_command("--seed soon").exit_code == 2 })
 }
 
 test "whole games print just what a plain script of them does" with scenarios {
@@ -223,65 +190,6 @@ test "and so do the games of any group, with each turn between a name and a wipe
   with_program(() => { expect printed(arguments, script.input) == script.output })
 }
 
-test "with several people, leaving at any prompt wipes the screen first" with scenarios {
-  set_time_limit(120s)
-  turns = "bruno\n1\n\ndov\n1\n\n".repeat(12)
-  last_turn = turns + "bruno\nme\nme\nme\n\ndov\nme\nme\nme\n"
-  stops: List<(Text, Text)> = [
-    ("", handover_prompt(:bruno)),
-    ("bruno\n", your_move),
-    ("bruno\nnote\n", hide),
-    ("bruno\nnote\n\n", handover_prompt(:dov)),
-    (turns, handover_prompt(:bruno)),
-    (turns + "bruno\nme\n", "Who does Dov love? (me, Cleo, Ada)"),
-    (last_turn, hide),
-  ]
-  (input, prompt) = stops[each(0..stops.size)]
-  leaving = each("", " QUIT \nbruno\n\n")
-  with_program(() => {
-    options = "--seed 7 --players bruno,dov"
-    expect printed(options, input + leaving).ends_with("{prompt}\n{wipe}\n{goodbye(options)}")
-  })
-}
-
-type Leaving = quit | end_of_input | ctrl_c
-
-test "every way of leaving, at any prompt of any game, prints only the wipe and the goodbye"
-    with scenarios {
-  set_time_limit(120s)
-  seatings = Neighbor.all.map(you => List.filled(1, you)) + groups()
-  seed = each(0..seatings.size)
-  people = seatings[seed]
-  script = random_script(seed, people)
-
-  // The last prompt is tried too, since the finale would be next.
-  var whim = random.stream(seed, 2)
-  prompt = script.prompts[each(whim.below(script.prompts.size), script.prompts.size - 1)]
-  next_line = script.input[prompt.typed..].cut('\n').0
-  hiding = if people.size > 1 { "{wipe}\n" } else { "" }
-  expected = "{script.output[..prompt.printed]}{hiding}{goodbye(options_to_replay(seed, people))}"
-  with_program(() => {
-    for leaving in Leaving.all {
-      process = start_command("--seed {seed} --players {option_for(people)}")
-      process.type_text(script.input[..prompt.typed])
-      expect process.wait_for_exit(1s) is none
-      match leaving {
-        :quit => process.type_text("quit\n")
-        :end_of_input => process.close_input()
-        :ctrl_c => {
-          // Without its Enter, the line that was being typed doesn't count.
-          process.type_text(next_line)
-          expect process.wait_for_exit(1s) is none
-          process.signal(:int)
-        }
-      }
-
-      expect process.wait_for_exit(100ms) == if leaving is :ctrl_c { 130 } else { 0 }
-      expect process.stdout() == expected and process.stderr() == ""
-    }
-  })
-}
-
 test "a turn isn't shown until its name is typed, or wiped until Enter" with scenarios {
   with_program(() => {
     process = start_command("--seed 7 --players cleo,dov")
@@ -296,24 +204,6 @@ test "a turn isn't shown until its name is typed, or wiped until Enter" with sce
     )
     process.close_input()
     expect process.wait_for_exit(1s) == 0
-  })
-}
-
-test "a bad list of players is an error that names the option" with scenarios {
-  list = each("''", "ada,", "'ada, '", "ada,zed", "ada,cleo,Ada", "")
-  with_program(() => {
-    outcome = run_command("--seed 7 --players {list}")
-    expect outcome.exit_code == 2 and outcome.stdout == "" and outcome.stderr.contains("--players")
-  })
-}
-
-test "a game with no seed gets a new one, which plays it again" with scenarios {
-  with_program(() => {
-    input = twelve_moves + "me\nme\nme\n"
-    output = run_command("", input: input).stdout
-    seed = output.cut_text("--seed ").1?.trim_suffix(")\n") else panic("no seed was printed")
-    expect run_command("--seed {seed}", input: input).stdout == output
-    expect run_command("", input: input).stdout != output
   })
 }
 
@@ -430,7 +320,6 @@ test "nothing that I see before the finale depends on my rivals' loves, notes or
   })
 }
 
-// The games from the ticket "Let me try a haul before I make it".
 test "try shows the sign, and says how to type a distance" with scenarios {
   input = "try 2\n  TRY   -3 \ntry\ntry 0\ntry +4\ntry 1 2\ntry haul 1\nhelp\nquit\n"
   advice = "Try 1, 2 or 3 pegs either way, as in: try +2, or try -1.\n"
@@ -497,43 +386,6 @@ test "between turns, try is a line like any other" with scenarios {
   })
 }
 
-// The cases from the ticket "Four faults: Ctrl-C, a wasted last turn, a stray d and a repeated
-// option".
-
-// Presses Ctrl-C once the program has printed `shown`, and returns what it prints after that.
-fn printed_after_ctrl_c(process: HostProcess, shown: Str) -> Text {
-  expect becomes_true(1s, () => process.stdout().ends_with(shown))
-  expect process.wait_for_exit(1s) is none
-  before = process.stdout()
-  process.signal(:int)
-  expect process.wait_for_exit(100ms) == 130 and process.stderr() == ""
-  process.stdout()[before.size..]
-}
-
-test "Ctrl-C wipes Ada's turn, a handover or a question at dusk, and says goodbye" with scenarios {
-  stops: List<(Text, Text)> = [
-    ("ada\n", your_move),
-    ("", handover_prompt(:ada)),
-    ("ada\n1\n", hide),
-    ("ada\n1\n\nbruno\n1\n\n".repeat(12) + "ada\n", about_bruno),
-  ]
-  (input, prompt) = stops[each(0..stops.size)]
-  with_program(() => {
-    process = start_command("--seed 7 --players ada,bruno")
-    process.type_text(input)
-    expect printed_after_ctrl_c(process, "{prompt}\n")
-      == "{wipe}\n" + goodbye("--seed 7 --players ada,bruno")
-  })
-}
-
-test "Ctrl-C after half a line gets no advice, and one person gets no wipe" with scenarios {
-  with_program(() => {
-    process = start_command("--seed 7")
-    process.type_text("hau")
-    expect printed_after_ctrl_c(process, "{your_move}\n") == goodbye("--seed 7")
-  })
-}
-
 test "Dov delivers the note in his scarf with the game's last move" with scenarios {
   with_program(() => {
     output = transcript("1\n".repeat(12) + "me\nme\nme\n", seed: 695)
@@ -578,19 +430,5 @@ test "Dov can't answer with d either, and gets no hint about his own name" with 
     output = printed("--seed 187 --players dov", input)
     expect output.count(not_a_choice) == 8 and not output.contains(dov_hint)
     expect output == saved_transcript("dov_types_d")
-  })
-}
-
-test "an option that's given twice is an error that names it, and no game starts" with scenarios {
-  repeats: List<(Text, Text)> = [
-    ("--players ada --players cleo", "--players"),
-    ("--players=ada --seed 7 --players ada", "--players"),
-    ("--seed 7 --seed=7", "--seed"),
-    ("--seed 7 --players ada,bruno --seed 8", "--seed"),
-  ]
-  (arguments, option) = repeats[each(0..repeats.size)]
-  with_program(() => {
-    outcome = run_command(arguments)
-    expect outcome.exit_code == 2 and outcome.stdout == "" and outcome.stderr.contains(option)
   })
 }
