@@ -2,15 +2,12 @@
 import server/scenarios { becomes_true, run_command, start_command }
 import ./script { groups, option_for, random_script }
 import ./transcripts { saved_transcript }
-import ./wording {
-  about_bruno, about_cleo, about_dov, cleo_hint, dov_hint, goodbye, handover_prompt, hide,
-  not_a_choice, wipe, your_move,
-}
+import ./wording { handover_prompt, hide, not_a_choice, wipe, your_move }
 
 pub fn with_program(scene: fn()) { scenarios.run(main, autostart: false, scene) }
 
 pub const twelve_moves: Text = "note\n" + "haul 1\n".repeat(11)
-const try_every_haul = "try -3\ntry -2\ntry -1\ntry 1\ntry 2\ntry 3\n"
+pub const try_every_haul = "try -3\ntry -2\ntry -1\ntry 1\ntry 2\ntry 3\n"
 
 pub fn printed(arguments: Str, input: Str) -> Text {
   outcome = run_command(arguments, input: input)
@@ -20,7 +17,7 @@ pub fn printed(arguments: Str, input: Str) -> Text {
 
 pub fn transcript(input: Str, seed: Int = 7) -> Text { printed("--seed {seed}", input) }
 
-fn ending(input: Str, seed: Int = 7) -> Text {
+pub fn ending(input: Str, seed: Int = 7) -> Text {
   output = transcript(input, seed)
   output.cut_text("The washing comes in").1 else panic("the game didn't reach its finale")
 }
@@ -44,112 +41,6 @@ test "however many hauls you try, the game goes on as if you hadn't" with scenar
     resumed = parts[1..].map(part => part.cut_text("{your_move}\n").1 else panic("no prompt"))
     expect resumed.size == 12 * 6
     expect parts[0] + resumed.join("") == transcript(twelve_moves + "me\ndov\nb\n")
-  })
-}
-
-test "c at dusk doesn't spend a guess on Cleo" with scenarios {
-  with_program(() => {
-    moves = "1\n".repeat(12)
-    expect ending(moves + "c\nme\nBruno\nCleo\n") == ending(moves + "me\nBruno\nCleo\n")
-  })
-}
-
-// All that's printed after the first question at dusk, as far as any finale.
-fn after_first_question(input: Str, seed: Int = 7) -> Text {
-  output = transcript(input, seed)
-  rest = output.cut_text("{about_bruno}\n").1 else panic("the game didn't reach dusk")
-  rest.cut_text("\n\n=== The washing comes in").0
-}
-
-test "clues and c open the notebook at dusk, and c says how to name Cleo" with scenarios {
-  notebook = """
-    Where they have hauled their own laundry (and in which round):
-      Bruno
-        to you:   apron (8), mitten (10), vest (12)
-        to Cleo:  nothing
-        to Dov:   scarf (10)
-      Cleo
-        to you:   sock (7)
-        to Bruno: nothing
-        to Dov:   scarf (7)
-      Dov
-        to you:   apron (6), scarf (11), shirt (12)
-        to Bruno: shirt (5), apron (7)
-        to Cleo:  sock (9), scarf (10)
-    You haven't searched anything.
-    """
-  with_program(() => {
-    moves = "1\n".repeat(12)
-    expect after_first_question(moves + "c\nme\nBruno\nCleo\n")
-      == "{notebook}\n{cleo_hint}\n{about_bruno}\n{about_cleo}\n{about_dov}"
-
-    hesitant = moves + "clues\na\n C \nhelp\nb\nc\nCLEO\n"
-    expect ending(hesitant) == ending(moves + "me\nBruno\nCleo\n")
-    expect after_first_question(hesitant) == """
-      {notebook}
-      {about_bruno}
-      {about_cleo}
-      {notebook}
-      {about_cleo}
-      {commands.help(:ada)}
-      {about_cleo}
-      {about_dov}
-      {notebook}
-      {cleo_hint}
-      {about_dov}
-      """
-  })
-}
-
-test "look at dusk shows the line, and your earlier answers stand" with scenarios {
-  view = """
-
-    === Dusk ===
-                   [ YOU ]                      [ Bruno ]
-       .----+---->----+---->----+---->----+---->----+---->----+----.
-          C:sock   C:scarf   D:apron    D:sock   D:shirt   my:shirt
-      (O)                                                         (O)
-         C:apron              B:sock   B:apron   B:scarf
-       '----+----<----+----<----+----<----+----<----+----<----+----'
-                   [ Dov ]                       [ Cleo ]
-    You love Dov. Delivered: 0.
-    """
-  with_program(() => {
-    moves = "1\n".repeat(11) + "note\n"
-    hesitant = moves + "look\nd\ndov\nme\nL\nb\n"
-    expect ending(hesitant, seed: 3) == ending(moves + "Dov\nAda\nBruno\n", seed: 3)
-    expect after_first_question(hesitant, seed: 3)
-      == "{view}\n{about_bruno}\n{dov_hint}\n{about_bruno}\n"
-        + "{about_cleo}\n{about_dov}\n{view}\n{about_dov}"
-    expect transcript(hesitant, seed: 3) == saved_transcript("look_at_dusk")
-  })
-}
-
-test "a move is no answer at dusk, and you can still quit" with scenarios {
-  view = """
-
-    === Dusk ===
-                   [ YOU ]                      [ Bruno ]
-       .----+---->----+---->----+---->----+---->----+---->----+----.
-          C:sock   B:scarf   C:shirt    D:sock   B:apron    B:vest
-      (O)                                                         (O)
-         B:shirt   D:scarf   D:apron             C:apron    B:sock
-       '----+----<----+----<----+----<----+----<----+----<----+----'
-                   [ Dov ]                       [ Cleo ]
-    You love Bruno. Delivered: 1.
-    """
-  with_program(() => {
-    moves = "note\n" + "3\n".repeat(3) + "-1\n".repeat(8)
-    answers = "search\nhaul 1\nn\nclues please\n\nb\nl\nme\n?\nquit\n"
-    refusals = "{not_a_choice}\n{about_bruno}\n".repeat(6)
-    expect after_first_question(moves + answers, seed: 5) == refusals + """
-      {view}
-      {about_bruno}
-      {about_cleo}
-      {commands.help(:ada)}
-      {about_cleo}
-      {goodbye("--seed 5")}
-      """
   })
 }
 
@@ -245,7 +136,7 @@ test "four people stumble through their handovers, and Dov reads Ada's note" wit
 }
 
 // All that four people type to make these moves and give these answers.
-fn typed_by_four(moves: [Str], answers: [Str]) -> Text {
+pub fn typed_by_four(moves: [Str], answers: [Str]) -> Text {
   var input = ""
   for turn, lines in moves + answers { input.add("{Neighbor.all[turn % 4].name}\n{lines}\n\n") }
   input
@@ -333,7 +224,7 @@ test "try shows the sign, and says how to type a distance" with scenarios {
   })
 }
 
-test "Ada tries her last hauls before she makes them, but can't try one at dusk" with scenarios {
+test "Ada tries her last hauls before she makes them" with scenarios {
   input = "note\n-3\nsearch\nnote\n-2\nsearch\nsearch\nnote\n"
     + "try +3\n3\ntry +3\n3\nsearch\ntry -1\n-1\ntry +1\nme\nBruno\nCleo\n"
   with_program(() => {
@@ -347,7 +238,6 @@ test "Ada tries her last hauls before she makes them, but can't try one at dusk"
           Cleo's scarf stops at your window
           Dov's scarf stops at Bruno's window
       """)
-    expect after_first_question(input) == "{not_a_choice}\n{about_bruno}\n{about_cleo}\n{about_dov}"
     expect output == saved_transcript("last_tries")
   })
 }
@@ -400,35 +290,5 @@ test "Bruno delivers on his last turn too, though two more moves follow" with sc
     output = transcript("1\n".repeat(12) + "me\na\nb\n", seed: 420)
     expect output.contains("in the scarf, delivered in round 12 by Bruno's haul")
     expect output == saved_transcript("brunos_last_move")
-  })
-}
-
-test "a stray d at dusk costs no guess, and says how to name Dov if he's a choice" with scenarios {
-  input = "1\n".repeat(12) + "d\ndecoy\n D \nme\nd\nDOV\nd\nb\n"
-  with_program(() => {
-    expect after_first_question(input) == """
-      {dov_hint}
-      {about_bruno}
-      {not_a_choice}
-      {about_bruno}
-      {dov_hint}
-      {about_bruno}
-      {about_cleo}
-      {dov_hint}
-      {about_cleo}
-      {about_dov}
-      {not_a_choice}
-      {about_dov}
-      """
-    expect transcript(input) == saved_transcript("stray_d")
-  })
-}
-
-test "Dov can't answer with d either, and gets no hint about his own name" with scenarios {
-  input = "note\n-2\nnote\n1\n" + "2\n".repeat(14) + "d\ndov\nD\nme\na\n"
-  with_program(() => {
-    output = printed("--seed 187 --players dov", input)
-    expect output.count(not_a_choice) == 8 and not output.contains(dov_hint)
-    expect output == saved_transcript("dov_types_d")
   })
 }
