@@ -151,3 +151,14 @@ test "Dov can't answer with d either, and gets no hint about his own name" with 
     expect output == saved_transcript("dov_types_d")
   })
 }
+
+// The computers' guesses
+
+test "Dov breaks a tie about Bruno by naming Ada, and so doesn't share her win" with scenarios {
+  input = "bruno\n1\n\ncleo\n1\n\n".repeat(12) + "bruno\nme\nme\nme\n\ncleo\nme\nme\nme\n\n"
+  with_program(() => {
+    output = printed("--seed 51 --players bruno,cleo", input)
+    expect output.contains("  Dov wrongly suspected Ada.\n") and output.contains("\nAda wins!\n")
+    expect output == saved_transcript("tied_guess")
+  })
+}

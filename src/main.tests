@@ -112,3 +112,20 @@ test "four people play to a shared finale" with scenarios {
     expect output == saved_transcript("shared_finale")
   })
 }
+
+test "one haul delivers everyone's note, and all four share the win" with scenarios {
+  moves = "note note note note 3 -1 1 -1 " + "1 -1 1 -1 ".repeat(9) + "1 -1 1 1"
+  input = typed_by_four(moves.words().list(), List.filled(4, "me\nme\nme"))
+  with_program(() => {
+    output = printed("--seed 28 --players ada,bruno,cleo,dov", input)
+    expect output.contains("\nAda, Bruno, Cleo and Dov share the win!\n")
+    expect output == saved_transcript("four_way_tie")
+  })
+}
+
+test "a perfect game, with a negative seed, CR LF and no end to its last line" with scenarios {
+  lines = "note -3 search note 3 note search search 2 search search search cleo bruno ada"
+  with_program(() => {
+    expect transcript(lines.replace(" ", "\r\n"), seed: -4) == saved_transcript("crlf_game")
+  })
+}

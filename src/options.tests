@@ -1,6 +1,18 @@
 // The command line. players.tests has more on reading a list of names.
 import server/scenarios { run_command }
-import ./main { transcript, twelve_moves, with_program }
+import ./main { printed, transcript, twelve_moves, with_program }
+
+test "--help lists the options" with scenarios {
+  usage = """
+    usage: clothesline [options]
+    Notes on the Clothesline: get your love notes to the right window, and don't be found out.
+      --seed N         the same seed and the same moves give the same game
+      --players NAMES  the neighbors that people play, as in ada,cleo (ada by default)
+      -h, --help
+
+    """
+  with_program(() => { expect printed("--help", "") == usage })
+}
 
 test "a seed repeats a whole game" with scenarios {
   with_program(() => {
@@ -27,7 +39,10 @@ test "a game with no seed gets a new one, which plays it again" with scenarios {
 }
 
 test "a seed has to be a number" with scenarios {
-  with_program(() => { expect run_command("--seed soon").exit_code == 2 })
+  with_program(() => {
+    outcome = run_command("--seed soon")
+    expect outcome.exit_code == 2 and outcome.stdout == "" and outcome.stderr.contains("--seed")
+  })
 }
 
 test "a bad list of players is an error that names the option" with scenarios {

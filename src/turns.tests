@@ -31,6 +31,26 @@ test "Ada and Dov each hear of the computers' moves on their own turn" with scen
   })
 }
 
+test "Cleo's notebook has the note that she read, in a game of three people" with scenarios {
+  input = "bruno\n1\n\ncleo\n1\n\ndov\nnote\n\nbruno\n3\n\ncleo\n1\n\ndov\n-1\n\n"
+    + "bruno\n1\n\ncleo\nsearch\n\ndov\n1\n\nbruno\n1\n\ncleo\nclues\n1\n\n"
+  with_program(() => {
+    output = printed("--seed 4 --players dov,cleo,bruno", input)
+    expect output.contains("Your searches:\n  Ada's shirt (3) held a note for Bruno\n")
+    expect output == saved_transcript("cleo_reads_a_note")
+  })
+}
+
+test "Ada is told when her peg is taken, and when her notes and garments run out" with scenarios {
+  var moves: List<Str> = ["peg note", "h 1", "haul 1", "-2", "n\ndecoy\ndance\n1", "1", "1", "-2"]
+  for adas in ["n", "NOTE", "note\npeg decoy", "d", "decoy"] { moves += [adas, "1", "1", "-1"] }
+  input = typed_by_four(moves, []) + "ada\ndecoy\nnote\n1\nquit\n"
+  with_program(() => {
+    output = printed("--seed 28 --players ada,bruno,cleo,dov", input)
+    expect output == saved_transcript("empty_basket")
+  })
+}
+
 // Trying a haul
 
 test "however many hauls you try, the game goes on as if you hadn't" with scenarios {
