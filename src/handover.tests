@@ -2,7 +2,7 @@
 import random
 import server/scenarios { becomes_true, start_command }
 import ./main { printed, try_every_haul, typed_by_four, with_program }
-import ./neighbors { Neighbor, possible_sweethearts }
+import ./neighbors { possible_sweethearts }
 import ./transcripts { saved_transcript }
 import ./wording { handover_prompt, hide, wipe }
 

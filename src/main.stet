@@ -1,18 +1,19 @@
-// Plays one game, by reading and printing whole lines. This is the only module that uses ports.
+// Plays one game, by reading and printing whole lines.
 import cli
 import io
 import random { Rng }
 import sockets
-import tasks
 import ./clues { clues }
 import ./commands
 import ./computer
 import ./evidence { evidence_for }
 import ./finale { finale }
 import ./game { Game }
+import ./handover { hand_over, hide_turn, wipe_screen }
 import ./narration
 import ./neighbors { Neighbor, Sweethearts, possible_sweethearts }
 import ./players { Players, only_ada }
+import ./prompts { Quit, ask }
 import ./scoring { Guesses }
 
 // Notes on the Clothesline: get your love notes to the right window, and don't be found out.
@@ -22,9 +23,6 @@ data Options {
 }
 
 Options is cli.Cli { players as "--players NAMES" }
-
-// You typed quit or pressed Ctrl-C, or the input ended.
-type Quit {}
 
 // The deal is a single draw from all the possible ones, and is used as it was drawn.
 claim before Game.new(dealt) {
@@ -161,27 +159,8 @@ fn begin_turn(you: Neighbor, players: Players, game: Game, edit input: io.Reader
 }
 
 fn end_turn(players: Players, edit input: io.Reader) {
-  if players.are_several() {
-    _ = ask_between_turns("Press Enter to hide your turn.", edit input)
-    wipe_screen()
-  }
+  if players.are_several() { hide_turn(edit input) }
 }
-
-// Only the full name goes on, so that a stray key shows nothing.
-fn hand_over(you: Neighbor, edit input: io.Reader) {
-  claim if succeeds {
-    last ask returned line and line.trim().equals_no_case_ascii(you.name)
-  }
-
-  prompt = "Pass the keyboard to {you.title}. {you.title}, type your name."
-  loop {
-    line = ask_between_turns(prompt, edit input)
-    if commands.is_full_name(line, you) { return }
-  }
-}
-
-// Moves the cursor to the top, and clears the screen and then its scrollback.
-fn wipe_screen() { Console.print("\u{1b}[H\u{1b}[2J\u{1b}[3J") }
 
 // Tells you the moves since your own last one. On your first turn, the rules come before them.
 fn catch_up(you: Neighbor, game: Game) {
@@ -352,21 +331,4 @@ fn ask_for_guess(you: Neighbor, rival: Neighbor, game: Game, edit input: io.Read
 spec fn means_something_on_a_turn(line: Str) -> Bool {
   _ = commands.parse_command(line) catch _ { return false }
   true
-}
-
-// Of the free words, only quit works here.
-fn ask_between_turns(prompt: Str, edit input: io.Reader) -> Text {
-  line = ask(prompt, edit input)
-  if commands.parse_aside(line) == :quit { fail Quit {} }
-  line
-}
-
-fn ask(question: Str, edit input: io.Reader) -> Text {
-  Console.print(question)
-  typed = input.read_line() catch io.Error { reason: :canceled, .. } { fail Quit {} }
-  line = typed else fail Quit {}
-
-  // Ctrl-C cancels a read that waits, but a line that was typed ahead needs no wait.
-  if not tasks.yield_now() { fail Quit {} }
-  line.utf8_lossy()
 }
