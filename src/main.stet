@@ -9,12 +9,13 @@ import ./computer
 import ./evidence { evidence_for }
 import ./finale { finale }
 import ./game { Game }
-import ./handover { hand_over, hide_turn, wipe_screen }
+import ./handover { hand_over, wipe_screen }
 import ./narration
 import ./neighbors { Neighbor, Sweethearts, possible_sweethearts }
 import ./players { Players, only_ada }
 import ./prompts { Quit, ask }
 import ./scoring { Guesses }
+import ./turns { begin_turn, end_turn, handle_aside, moves_told }
 
 // Notes on the Clothesline: get your love notes to the right window, and don't be found out.
 data Options {
@@ -37,7 +38,7 @@ claim before Game.new(dealt) {
 claim before Game.play(game, action) {
   last cli.read<Options>(_, _, _, _, _) returned options
     and if options.players.has(game.courtyard.mover()) {
-      last ask_for_command returned command and command == :act(action)
+      last turns.ask_for_command returned command and command == :act(action)
     } else {
       last computer.choose_action(seen, _) returned chosen and seen == game and chosen == action
     }
@@ -87,15 +88,8 @@ claim before finale(_, _, _) { hand_over.calls.size == wipe_screen.calls.size }
 claim before narration.account(you, _, turn) { turn == moves_told(you) }
 
 // You've been told them all before you move or guess.
-claim before take_your_turn(you, game, _) { moves_told(you) == game.courtyard.moves.size }
+claim before turns.take_your_turn(you, game, _) { moves_told(you) == game.courtyard.moves.size }
 claim before ask_for_guess(you, _, game, _) { moves_told(you) == game.courtyard.moves.size }
-
-spec fn moves_told(you: Neighbor) -> Int { narration.account(you).calls.size }
-
-// How many moves there have been, as far as your own latest. Between turns, you know just those.
-spec fn up_to_own_move(you: Neighbor, game: Game) -> Int {
-  if game.courtyard.latest_turn_of(you) is some(turn) { turn + 1 } else { 0 }
-}
 
 fn main() -> u8 {
   // No turn is left on the screen when the program ends, even if the game broke off.
@@ -131,121 +125,10 @@ fn play_and_leave(seed: Int, players: Players) -> u8 {
 
 fn play_game(seed: Int, players: Players) {
   var input = io.stdin(), rng = random.new(seed)
-  var game = Game.new(rng.choice(possible_sweethearts()) else panic("there are nine deals"))
+  deal = rng.choice(possible_sweethearts()) else panic("there are nine deals")
   Console.print("NOTES ON THE CLOTHESLINE\n")
-  while not game.courtyard.is_over() {
-    invariant hand_over.calls.size == wipe_screen.calls.size
-    invariant every you: Neighbor {
-      moves_told(you) == if players.has(you) { up_to_own_move(you, game) } else { 0 }
-    }
-
-    mover = game.courtyard.mover()
-    if players.has(mover) {
-      begin_turn(mover, players, game, edit input)
-      take_your_turn(mover, edit game, edit input)
-      Console.print(narration.account(mover, game, game.courtyard.moves.size - 1))
-      end_turn(players, edit input)
-    } else {
-      take_computer_turn(edit game, edit rng)
-    }
-  }
-
+  game = turns.play_rounds(deal, players, edit rng, edit input)
   Console.print(finale(players.lone(), game, collect_guesses(players, game, edit input)))
-}
-
-fn begin_turn(you: Neighbor, players: Players, game: Game, edit input: io.Reader) {
-  if players.are_several() { hand_over(you, edit input) }
-  catch_up(you, game)
-}
-
-fn end_turn(players: Players, edit input: io.Reader) {
-  if players.are_several() { hide_turn(edit input) }
-}
-
-// Tells you the moves since your own last one. On your first turn, the rules come before them.
-fn catch_up(you: Neighbor, game: Game) {
-  claim every one: Neighbor {
-    moves_told(one)
-      == if one == you { game.courtyard.moves.size - up_to_own_move(you, game) } else { 0 }
-  }
-
-  var first_untold = 0
-  if game.courtyard.latest_turn_of(you) is some(turn) {
-    first_untold = turn + 1
-  } else {
-    Console.print(commands.help(you))
-    if not game.courtyard.moves.is_empty() { Console.print("") }
-  }
-
-  for turn in first_untold..game.courtyard.moves.size {
-    Console.print(narration.account(you, game, turn))
-  }
-}
-
-// One move was made, and it's now the mover's latest.
-spec fn has_one_more_turn(game: Game, earlier: Game) -> Bool {
-  turn = earlier.courtyard.moves.size
-  game.courtyard.moves.size == turn + 1 and every one: Neighbor {
-    up_to_own_move(one, game)
-      == if one == earlier.courtyard.mover() { turn + 1 } else { up_to_own_move(one, earlier) }
-  }
-}
-
-fn take_your_turn(you: Neighbor, edit game: Game, edit input: io.Reader) {
-  require game.courtyard.mover() == you
-
-  // However many mistakes come first, your turn only ends with one move that was allowed.
-  claim if succeeds {
-    game.courtyard.moves.size == old game.courtyard.moves.size + 1
-  }
-
-  claim if fails { identical(game, old game) }
-  claim if succeeds { has_one_more_turn(game, old game) }
-
-  // Trying a haul changes nothing: each try, and then your move, meets the game as the turn began.
-  claim before Game.play(played, _) { identical(played, old game) }
-  claim before narration.preview(reader, seen, distance) {
-    reader == you
-      and identical(seen, old game)
-      and last ask_for_command returned command
-      and command == :try_haul(distance)
-  }
-
-  Console.print(narration.situation(you, game))
-  loop {
-    // Only a move that's allowed changes the game, and that ends the turn.
-    invariant identical(game, old game)
-
-    match ask_for_command(edit input) {
-      :act(action) => {
-        game.play(action) catch refusal {
-          Console.print(commands.explain(refusal))
-          continue
-        }
-
-        return
-      }
-      :try_haul(distance) => Console.print(narration.preview(you, game, distance))
-      :aside(aside) => handle_aside(you, aside, game)
-    }
-  }
-}
-
-fn handle_aside(you: Neighbor, aside: commands.Aside, game: Game) {
-  match aside {
-    :look if game.courtyard.is_over() => Console.print(narration.situation_at_dusk(you, game))
-    :look => Console.print(narration.situation(you, game))
-    :clues => Console.print(clues(you, evidence_for(you, game)))
-    :help => Console.print(commands.help(you))
-    :quit => fail Quit {}
-  }
-}
-
-fn take_computer_turn(edit game: Game, edit rng: Rng) {
-  claim has_one_more_turn(game, old game)
-
-  action = computer.choose_action(game, edit rng)
-  game.play(action) catch _ { panic("a computer only chooses legal moves") }
 }
 
 fn collect_guesses(players: Players, game: Game, edit input: io.Reader) -> Guesses {
@@ -287,16 +170,6 @@ fn collect_guesses(players: Players, game: Game, edit input: io.Reader) -> Guess
   }
 
   guesses
-}
-
-fn ask_for_command(edit input: io.Reader) -> commands.Command {
-  loop {
-    line = ask("Your move? (note, decoy, haul N, search)", edit input)
-    return commands.parse_command(line) catch mistake {
-      Console.print(mistake.advice)
-      continue
-    }
-  }
 }
 
 fn ask_for_guess(you: Neighbor, rival: Neighbor, game: Game, edit input: io.Reader) -> Neighbor {
