@@ -1,6 +1,5 @@
 // The questions after the last round.
 import server/scenarios
-import ./commands
 import ./main { ending, printed, transcript, with_program }
 import ./transcripts { saved_transcript }
 import ./wording { about_bruno, about_cleo, about_dov, cleo_hint, dov_hint, goodbye, not_a_choice }

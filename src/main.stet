@@ -4,18 +4,16 @@ import io
 import random { Rng }
 import sockets
 import ./clues { clues }
-import ./commands
 import ./computer
-import ./evidence { evidence_for }
+import ./dusk { are_deduced }
 import ./finale { finale }
 import ./game { Game }
 import ./handover { hand_over, wipe_screen }
 import ./narration
 import ./neighbors { Neighbor, Sweethearts, possible_sweethearts }
 import ./players { Players, only_ada }
-import ./prompts { Quit, ask }
-import ./scoring { Guesses }
-import ./turns { begin_turn, end_turn, handle_aside, moves_told }
+import ./prompts { Quit }
+import ./turns { moves_told }
 
 // Notes on the Clothesline: get your love notes to the right window, and don't be found out.
 data Options {
@@ -56,12 +54,6 @@ claim before finale(_, game, guesses) {
   }
 }
 
-spec fn are_deduced(guesses: Guesses, guesser: Neighbor, rivals: [Neighbor], game: Game) -> Bool {
-  every rival in rivals {
-    guesses.get(guesser, rival) == computer.guess(guesser, rival, game)
-  }
-}
-
 // Everything that holds a secret is written for a person, and only while it's their screen.
 claim before narration.situation(you, _) { has_the_screen(you) }
 claim before narration.situation_at_dusk(you, _) { has_the_screen(you) }
@@ -89,7 +81,7 @@ claim before narration.account(you, _, turn) { turn == moves_told(you) }
 
 // You've been told them all before you move or guess.
 claim before turns.take_your_turn(you, game, _) { moves_told(you) == game.courtyard.moves.size }
-claim before ask_for_guess(you, _, game, _) { moves_told(you) == game.courtyard.moves.size }
+claim before dusk.ask_for_guess(you, _, game, _) { moves_told(you) == game.courtyard.moves.size }
 
 fn main() -> u8 {
   // No turn is left on the screen when the program ends, even if the game broke off.
@@ -128,80 +120,6 @@ fn play_game(seed: Int, players: Players) {
   deal = rng.choice(possible_sweethearts()) else panic("there are nine deals")
   Console.print("NOTES ON THE CLOTHESLINE\n")
   game = turns.play_rounds(deal, players, edit rng, edit input)
-  Console.print(finale(players.lone(), game, collect_guesses(players, game, edit input)))
-}
-
-fn collect_guesses(players: Players, game: Game, edit input: io.Reader) -> Guesses {
-  claim if succeeds {
-    every guesser in Neighbor.all {
-      players.has(guesser) or are_deduced(result, guesser, guesser.rivals_clockwise(), game)
-    }
-  }
-
-  var guesses = Guesses.new()
-  for done, guesser in Neighbor.all {
-    invariant hand_over.calls.size == wipe_screen.calls.size
-    invariant every you: Neighbor { Int(you) < done or moves_told(you) == 0 }
-
-    is_person = players.has(guesser)
-    if is_person {
-      begin_turn(guesser, players, game, edit input)
-      Console.print("\n=== Dusk: who loves whom? ===")
-      Console.print(clues(guesser, evidence_for(guesser, game)))
-    }
-
-    for at, rival in guesser.rivals_clockwise() {
-      invariant every one in Neighbor.all[..done] {
-        players.has(one) or are_deduced(guesses, one, one.rivals_clockwise(), game)
-      }
-
-      invariant is_person or are_deduced(guesses, guesser, guesser.rivals_clockwise()[..at], game)
-
-      named = if is_person {
-        ask_for_guess(guesser, rival, game, edit input)
-      } else {
-        computer.guess(guesser, rival, game)
-      }
-
-      guesses.record(guesser, rival, named)
-    }
-
-    if is_person { end_turn(players, edit input) }
-  }
-
-  guesses
-}
-
-fn ask_for_guess(you: Neighbor, rival: Neighbor, game: Game, edit input: io.Reader) -> Neighbor {
-  // Your guess is the name that you typed last, and never a move or a word that's free on your
-  // turn.
-  claim if succeeds {
-    last ask returned line
-      and commands.parse_neighbor(line, you) == result
-      and not means_something_on_a_turn(line)
-  }
-
-  choices = you.clockwise()
-    .filter(other => other != rival)
-    .map(other => if other == you { "me" } else { other.title })
-    .join(", ")
-  loop {
-    line = ask("Who does {rival.title} love? ({choices})", edit input)
-    if commands.parse_neighbor(line, you) is some(named) and named != rival { return named }
-    if commands.parse_aside(line) is some(aside) {
-      handle_aside(you, aside, game)
-      if commands.is_initial(line, :cleo) and rival != :cleo and you != :cleo {
-        Console.print("To name Cleo, type her name in full.")
-      }
-    } else if commands.is_initial(line, :dov) and rival != :dov and you != :dov {
-      Console.print("To name Dov, type his name in full.")
-    } else {
-      Console.print("Type one of those three.")
-    }
-  }
-}
-
-spec fn means_something_on_a_turn(line: Str) -> Bool {
-  _ = commands.parse_command(line) catch _ { return false }
-  true
+  guesses = dusk.collect_guesses(players, game, edit input)
+  Console.print(finale(players.lone(), game, guesses))
 }

@@ -1,0 +1,100 @@
+// After the last round, everyone names each rival's sweetheart.
+import io
+import ./clues { clues }
+import ./commands
+import ./computer
+import ./evidence { evidence_for }
+import ./game { Game }
+import ./handover { hand_over, wipe_screen }
+import ./neighbors { Neighbor }
+import ./players { Players }
+import ./prompts { ask }
+import ./scoring { Guesses }
+import ./turns { begin_turn, end_turn, handle_aside, moves_told }
+
+pub fn collect_guesses(players: Players, game: Game, edit input: io.Reader) -> Guesses {
+  claim if succeeds {
+    every guesser in Neighbor.all {
+      players.has(guesser) or are_deduced(result, guesser, guesser.rivals_clockwise(), game)
+    }
+  }
+
+  var guesses = Guesses.new()
+  for done, guesser in Neighbor.all {
+    invariant hand_over.calls.size == wipe_screen.calls.size
+    invariant every you: Neighbor { Int(you) < done or moves_told(you) == 0 }
+
+    is_person = players.has(guesser)
+    if is_person {
+      begin_turn(guesser, players, game, edit input)
+      Console.print("\n=== Dusk: who loves whom? ===")
+      Console.print(clues(guesser, evidence_for(guesser, game)))
+    }
+
+    for at, rival in guesser.rivals_clockwise() {
+      invariant every one in Neighbor.all[..done] {
+        players.has(one) or are_deduced(guesses, one, one.rivals_clockwise(), game)
+      }
+
+      invariant is_person or are_deduced(guesses, guesser, guesser.rivals_clockwise()[..at], game)
+
+      named = if is_person {
+        ask_for_guess(guesser, rival, game, edit input)
+      } else {
+        computer.guess(guesser, rival, game)
+      }
+
+      guesses.record(guesser, rival, named)
+    }
+
+    if is_person { end_turn(players, edit input) }
+  }
+
+  guesses
+}
+
+// The guesses about these rivals are the ones that `computer.guess` gives.
+pub spec fn are_deduced(
+  guesses: Guesses,
+  guesser: Neighbor,
+  rivals: [Neighbor],
+  game: Game,
+) -> Bool {
+  every rival in rivals {
+    guesses.get(guesser, rival) == computer.guess(guesser, rival, game)
+  }
+}
+
+fn ask_for_guess(you: Neighbor, rival: Neighbor, game: Game, edit input: io.Reader) -> Neighbor {
+  // Your guess is the name that you typed last, and never a move or a word that's free on your
+  // turn.
+  claim if succeeds {
+    last ask returned line
+      and commands.parse_neighbor(line, you) == result
+      and not means_something_on_a_turn(line)
+  }
+
+  choices = you.clockwise()
+    .filter(other => other != rival)
+    .map(other => if other == you { "me" } else { other.title })
+    .join(", ")
+  loop {
+    line = ask("Who does {rival.title} love? ({choices})", edit input)
+    if commands.parse_neighbor(line, you) is some(named) and named != rival { return named }
+    if commands.parse_aside(line) is some(aside) {
+      handle_aside(you, aside, game)
+      if commands.is_initial(line, :cleo) and rival != :cleo and you != :cleo {
+        Console.print("To name Cleo, type her name in full.")
+      }
+    } else if commands.is_initial(line, :dov) and rival != :dov and you != :dov {
+      Console.print("To name Dov, type his name in full.")
+    } else {
+      Console.print("Type one of those three.")
+    }
+  }
+}
+
+spec fn means_something_on_a_turn(line: Str) -> Bool {
+  _ = commands.parse_command(line) catch _ { return false }
+  true
+}
