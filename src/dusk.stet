@@ -20,48 +20,26 @@ pub fn collect_guesses(players: Players, game: Game, edit input: io.Reader) -> G
   }
 
   var guesses = Guesses.new()
-  for done, guesser in Neighbor.all {
+  for done, you in Neighbor.all {
     invariant hand_over.calls.size == wipe_screen.calls.size
-    invariant every you: Neighbor { Int(you) < done or moves_told(you) == 0 }
+    invariant every one: Neighbor { Int(one) < done or moves_told(one) == 0 }
 
-    is_person = players.has(guesser)
-    if is_person {
-      begin_turn(guesser, players, game, edit input)
-      Console.print("\n=== Dusk: who loves whom? ===")
-      Console.print(clues(guesser, evidence_for(guesser, game)))
+    if players.has(you) {
+      begin_turn(you, players, game, edit input)
+      add_your_guesses(you, game, edit guesses, edit input)
+      end_turn(players, edit input)
     }
-
-    for at, rival in guesser.rivals_clockwise() {
-      invariant every one in Neighbor.all[..done] {
-        players.has(one) or are_deduced(guesses, one, one.rivals_clockwise(), game)
-      }
-
-      invariant is_person or are_deduced(guesses, guesser, guesser.rivals_clockwise()[..at], game)
-
-      named = if is_person {
-        ask_for_guess(guesser, rival, game, edit input)
-      } else {
-        computer.guess(guesser, rival, game)
-      }
-
-      guesses.record(guesser, rival, named)
-    }
-
-    if is_person { end_turn(players, edit input) }
   }
 
+  add_computers_guesses(players, game, edit guesses)
   guesses
 }
 
-// The guesses about these rivals are the ones that `computer.guess` gives.
-pub spec fn are_deduced(
-  guesses: Guesses,
-  guesser: Neighbor,
-  rivals: [Neighbor],
-  game: Game,
-) -> Bool {
-  every rival in rivals {
-    guesses.get(guesser, rival) == computer.guess(guesser, rival, game)
+fn add_your_guesses(you: Neighbor, game: Game, edit guesses: Guesses, edit input: io.Reader) {
+  Console.print("\n=== Dusk: who loves whom? ===")
+  Console.print(clues(you, evidence_for(you, game)))
+  for rival in you.rivals_clockwise() {
+    guesses.record(you, rival, ask_for_guess(you, rival, game, edit input))
   }
 }
 
@@ -97,4 +75,35 @@ fn ask_for_guess(you: Neighbor, rival: Neighbor, game: Game, edit input: io.Read
 spec fn means_something_on_a_turn(line: Str) -> Bool {
   _ = commands.parse_command(line) catch _ { return false }
   true
+}
+
+fn add_computers_guesses(players: Players, game: Game, edit guesses: Guesses) {
+  claim every guesser in Neighbor.all {
+    players.has(guesser) or are_deduced(guesses, guesser, guesser.rivals_clockwise(), game)
+  }
+
+  for done, guesser in Neighbor.all {
+    if players.has(guesser) { continue }
+    for at, rival in guesser.rivals_clockwise() {
+      invariant every one in Neighbor.all[..done] {
+        players.has(one) or are_deduced(guesses, one, one.rivals_clockwise(), game)
+      }
+
+      invariant are_deduced(guesses, guesser, guesser.rivals_clockwise()[..at], game)
+
+      guesses.record(guesser, rival, computer.guess(guesser, rival, game))
+    }
+  }
+}
+
+// The guesses about these rivals are the ones that `computer.guess` gives.
+pub spec fn are_deduced(
+  guesses: Guesses,
+  guesser: Neighbor,
+  rivals: [Neighbor],
+  game: Game,
+) -> Bool {
+  every rival in rivals {
+    guesses.get(guesser, rival) == computer.guess(guesser, rival, game)
+  }
 }
