@@ -24,10 +24,15 @@ pub fn help(you: Neighbor) -> Text {
     """
 }
 
-// What you can ask for at any prompt, without spending a turn or a guess.
+// What you can ask for on your turn or at dusk, without spending a move or a guess. Between private
+// turns, only quit works.
 pub type Aside = look | clues | help | quit
 
+// A line that's typed on your turn.
 pub type Command = act(Action) | try_haul(Haul) | aside(Aside)
+
+// A line that's typed at dusk. A hint is printed after whatever the aside shows.
+pub type Answer = guess(Neighbor) | aside(Aside, hint: Text?) | mistake(advice: Text)
 
 pub table Mistake | advice: Str {
   unknown_word    | "Type note, decoy, haul N or search, or help for the rules."
@@ -75,12 +80,21 @@ fn parse_haul(word: Str, mistake: Mistake) -> Haul {
   Haul.of(distance) else fail mistake
 }
 
-pub fn is_initial(line: Str, neighbor: Neighbor) -> Bool {
-  line.trim().equals_no_case_ascii(neighbor.name.first_bytes(1))
-}
+// Reads your answer to the question of whom the rival loves.
+pub fn parse_answer(line: Str, you: Neighbor, rival: Neighbor) -> Answer {
+  var hint: Text? = none
+  if parse_neighbor(line, you) is some(named) and named != rival {
+    // This is only asked of a name, so that a huge line is never split into words.
+    if not is_command(line) { return :guess(named) }
 
-pub fn is_full_name(line: Str, neighbor: Neighbor) -> Bool {
-  line.trim().equals_no_case_ascii(neighbor.name)
+    // The line is an initial that's short for a command. For yourself, the question offers "me".
+    if named != you {
+      hint = "To name {named.title}, type {named.pronoun} name in full."
+    }
+  }
+
+  if parse_aside(line) is some(aside) { return :aside(aside, hint) }
+  :mistake(hint else "Type one of those three.")
 }
 
 fn is_command(line: Str) -> Bool {
@@ -88,15 +102,14 @@ fn is_command(line: Str) -> Bool {
   true
 }
 
-// Reads a name, "me", or an initial that isn't short for a command.
+// Reads "me", a name or an initial.
 pub fn parse_neighbor(line: Str, you: Neighbor) -> Neighbor? {
-  word = line.trim().lower_ascii()
-  named = if word == "me" {
-    you
-  } else {
-    try Neighbor.all.first_where(each => word == each.name or word == each.name.first_bytes(1))
-  }
-
-  // This comes last, so that a huge line is never split into words.
-  if is_command(line) { none } else { named }
+  word = line.trim()
+  if is_word(word, "me") { return you }
+  Neighbor.all.first_where(
+    each => is_word(word, each.name) or is_word(word, each.name.first_bytes(1))
+  )
 }
+
+// Every name that's typed at a prompt is matched by this.
+pub fn is_word(line: Str, word: Str) -> Bool { line.trim().equals_no_case_ascii(word) }

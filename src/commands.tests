@@ -1,3 +1,5 @@
+import ./wording { cleo_hint, dov_hint, not_a_choice }
+
 test "each move has a long and a short form" {
   expect parse_command(each("note", "n", "peg note", "  NOTE ")) == :act(:peg_note)
   expect parse_command(each("decoy", "d", "peg\tdecoy")) == :act(:peg_decoy)
@@ -25,25 +27,38 @@ test "anything else is unknown" {
   expect parse_command(each("", "peg", "note bruno", "é", "try2", "t 2")) fails :unknown_word
 }
 
-test "a neighbor is named in full, or by any initial but c and d" {
-  expect parse_neighbor(each("Cleo", " CLEO "), :ada) == :cleo
-  expect parse_neighbor(each("me", "ada", "a"), :ada) == :ada
-  expect parse_neighbor(each("bruno", " b "), :ada) == :bruno
-  expect parse_neighbor(each("dov", " DOV "), :ada) == :dov
-  expect parse_neighbor(each("", "cl", "zed", " c ", "C", " d ", "D"), :ada) is none
-}
-
 test "each refusal says what's in the way" {
   expect explain(:peg_taken).contains("already hangs outside your window")
   expect explain(:basket_empty).contains("no garments left")
   expect explain(:no_notes_left).contains("no notes left")
 }
 
+test "a neighbor is named in full, or by any initial but c and d" {
+  expect parse_answer(each("Cleo", " CLEO "), :ada, :bruno) == :guess(:cleo)
+  expect parse_answer(each("me", "ada", "a"), :ada, :bruno) == :guess(:ada)
+  expect parse_answer(each("bruno", " b "), :ada, :cleo) == :guess(:bruno)
+  expect parse_answer(each("dov", " DOV "), :ada, :bruno) == :guess(:dov)
+  expect parse_answer(each("", "cl", "zed", " c ", "C", " d ", "D"), :ada, :bruno) is not :guess(_)
+}
+
 test "me is whoever is answering, and c is still nobody" {
   you = each(Neighbor.all)
-  expect parse_neighbor(" Me ", you) == you
-  expect parse_neighbor("a", you) == :ada
-  expect parse_neighbor("c", you) is none
+  rival = Neighbor.all[(Int(you) + each(1..4)) % 4]
+  expect parse_answer(" Me ", you, rival) == :guess(you)
+  expect (parse_answer("a", you, rival) == :guess(:ada)) == (rival != :ada)
+  expect parse_answer("c", you, rival) is :aside(:clues, _)
+}
+
+test parse_answer {
+  "c", :ada, :bruno     => :aside(:clues, cleo_hint)
+  "c", :ada, :cleo      => :aside(:clues, none)
+  "c", :cleo, :ada      => :aside(:clues, none)
+  "clues", :ada, :bruno => :aside(:clues, none)
+  "d", :ada, :bruno     => :mistake(dov_hint)
+  "d", :ada, :dov       => :mistake(not_a_choice)
+  "d", :dov, :ada       => :mistake(not_a_choice)
+  "decoy", :ada, :bruno => :mistake(not_a_choice)
+  "bruno", :ada, :bruno => :mistake(not_a_choice)
 }
 
 expect help(:ada).starts_with("You are Ada. You, Bruno, Cleo and Dov share one looped")

@@ -58,20 +58,18 @@ fn ask_for_guess(you: Neighbor, rival: Neighbor, game: Game, edit input: io.Read
     .join(", ")
   loop {
     line = ask("Who does {rival.title} love? ({choices})", edit input)
-    if commands.parse_neighbor(line, you) is some(named) and named != rival { return named }
-    if commands.parse_aside(line) is some(aside) {
-      handle_aside(you, aside, game)
-      if commands.is_initial(line, :cleo) and rival != :cleo and you != :cleo {
-        Console.print("To name Cleo, type her name in full.")
+    match commands.parse_answer(line, you, rival) {
+      :guess(named) => return named
+      :aside(aside, hint) => {
+        handle_aside(you, aside, game)
+        if hint is some(text) { Console.print(text) }
       }
-    } else if commands.is_initial(line, :dov) and rival != :dov and you != :dov {
-      Console.print("To name Dov, type his name in full.")
-    } else {
-      Console.print("Type one of those three.")
+      :mistake(advice) => Console.print(advice)
     }
   }
 }
 
+// This repeats `commands.is_command` on purpose, so that a slip there can't change the claim too.
 spec fn means_something_on_a_turn(line: Str) -> Bool {
   _ = commands.parse_command(line) catch _ { return false }
   true

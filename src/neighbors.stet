@@ -1,11 +1,11 @@
 // The four neighbors, and who loves whom.
 
 // In the order of their turns, which is also the clockwise order of their windows.
-pub table Neighbor | title: Str {
-  ada              | "Ada"
-  bruno            | "Bruno"
-  cleo             | "Cleo"
-  dov              | "Dov"
+pub table Neighbor | title: Str | pronoun: Str {
+  ada              | "Ada"      | "her"
+  bruno            | "Bruno"    | "his"
+  cleo             | "Cleo"     | "her"
+  dov              | "Dov"      | "his"
 }
 
 pub fn Neighbor.rivals(self) -> List<Neighbor> { Neighbor.all.filter(other => other != self) }
