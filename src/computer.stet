@@ -154,8 +154,8 @@ fn Mind.choose(self, edit rng: Rng) -> Action {
 // Whether the move would deliver a note of my own.
 fn Mind.delivers(self, action: Action) -> Bool {
   :haul(distance) = action else return false
-  garment = @evidence.courtyard.line.hauled(distance).outside(@sweetheart) else return false
-  @notes.any(note => note.is_inside(garment))
+  line = @evidence.courtyard.line.hauled(distance)
+  @notes.any(note => note.arrives_on(line))
 }
 
 fn Mind.options(self) -> List<Option> {

@@ -68,10 +68,18 @@ pub fn Game.notes_from(self, writer: Neighbor) -> List<Note> {
   @notes.filter(note => note.garment.owner == writer)
 }
 
+pub fn Game.delivered_count(self, writer: Neighbor) -> Int {
+  @notes_from(writer).count(note => note.fate is :delivered(_))
+}
+
+// Whether a haul that leaves the line like this delivers the note.
+pub fn Note.arrives_on(self, line: Line) -> Bool {
+  @fate is :hanging and line.outside(@to) == @garment
+}
+
 // What becomes of a note when the line comes to rest.
 fn Note.after_haul(self, line: Line, turn: Size) -> Note {
-  has_arrived = @fate is :hanging and line.outside(@to) == @garment
-  if has_arrived { Note { ..self, fate: :delivered(turn) } } else { self }
+  if @arrives_on(line) { Note { ..self, fate: :delivered(turn) } } else { self }
 }
 
 pub fn Note.is_inside(self, garment: Garment) -> Bool { @fate is :hanging and @garment == garment }

@@ -90,7 +90,7 @@ fn discovery(finding: Finding, you: Neighbor) -> Text {
 // What you're told when you try a haul.
 pub fn preview(you: Neighbor, game: Game, distance: Haul) -> Text {
   var lines = foreseen_stops(you, game, distance).map(stop => {
-    remark = if delivers_your_note(stop, you, game) { ", delivering a note" } else { "" }
+    remark = if delivers_your_note(stop, you, game, distance) { ", delivering a note" } else { "" }
     stop_line(stop, "would stop", you) + remark
   })
 
@@ -103,8 +103,9 @@ fn foreseen_stops(you: Neighbor, game: Game, distance: Haul) -> List<Stop> {
 }
 
 // A rival's delivery isn't foretold, since that would give away their note and their sweetheart.
-fn delivers_your_note(stop: Stop, you: Neighbor, game: Game) -> Bool {
-  game.notes_from(you).any(note => note.is_inside(stop.garment) and note.to == stop.host)
+fn delivers_your_note(stop: Stop, you: Neighbor, game: Game, distance: Haul) -> Bool {
+  line = game.courtyard.line.hauled(distance)
+  game.notes_from(you).any(note => note.to == stop.host and note.arrives_on(line))
 }
 
 // The courtyard and your own affairs, at the start of your turn.
@@ -131,8 +132,7 @@ pub fn situation_at_dusk(you: Neighbor, game: Game) -> Text {
 }
 
 fn your_courtship(you: Neighbor, game: Game) -> Text {
-  delivered = game.notes_from(you).count(note => note.fate is :delivered(_))
-  "You love {game.sweethearts.of(you).title}. Delivered: {delivered}."
+  "You love {game.sweethearts.of(you).title}. Delivered: {game.delivered_count(you)}."
 }
 
 fn whereabouts(note: Note, line: Line, you: Neighbor) -> Text {
@@ -171,8 +171,8 @@ pub fn tried_hauls_come_true(you: Neighbor, game: Game, distance: Haul) -> Proof
   }
 
   prove every stop: Stop {
-    delivers_your_note(stop, you, game) == any note in game.notes {
-      note.garment == stop.garment
+    delivers_your_note(stop, you, game, distance) == any note in game.notes {
+      line.outside(stop.host) == note.garment
         and note.garment.owner == you
         and note.to == stop.host
         and note.fate is :hanging
@@ -185,7 +185,7 @@ pub fn tried_hauls_come_true(you: Neighbor, game: Game, distance: Haul) -> Proof
         foreseen.has(stop) == (line.outside(stop.host) == stop.garment)
       })
       and every stop in foreseen {
-        delivers_your_note(stop, you, game) == any note in hauled.notes {
+        delivers_your_note(stop, you, game, distance) == any note in hauled.notes {
           note.garment == stop.garment
             and note.garment.owner == you
             and note.to == stop.host

@@ -43,7 +43,7 @@ pub fn score(player: Neighbor, game: Game, guesses: Guesses) -> Score {
 
   claim result.points == 3 * result.delivered + 2 * result.named
 
-  delivered = game.notes_from(player).count(note => note.fate is :delivered(_))
+  delivered = game.delivered_count(player)
   named = player.rivals().count(rival => guesses.get(player, rival) == game.sweethearts.of(rival))
   Score { delivered, named, points: delivered * points_for_note + named * points_for_naming }
 }
