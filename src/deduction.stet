@@ -129,6 +129,7 @@ pub fn Suspicions.chance_of_note_in(self, garment: Garment, to: Neighbor) -> F64
   })
 }
 
+// A tie goes to the first in `rivals`. Any other order would change who wins some seeds' games.
 pub fn Suspicions.likeliest_sweetheart(self, admirer: Neighbor) -> Neighbor {
   admirer.rivals().max_by(other => @chance_of_love(admirer, other))
     else panic("everyone has rivals")

@@ -16,6 +16,12 @@ test "at first, the three other windows are equally likely" {
   expect is_about(suspicions.chance_of_love(:ada, each(Neighbor.bruno, :cleo, :dov)), 1.0 / 3.0)
 }
 
+test "a tie goes to the first of Ada, Bruno, Cleo and Dov, and not to the next window" {
+  suspicions = suspicions_of(each(Neighbor.all), [])
+  expect Neighbor.all.map(admirer => suspicions.likeliest_sweetheart(admirer))
+    == [:bruno, :ada, :ada, :ada]
+}
+
 test "hauling your own garment to a window points to that window" {
   suspicions = suspicions_of(:cleo, [:peg_note, :haul(1), :haul(1), :haul(-1), :haul(2)])
   expect suspicions.likeliest_sweetheart(:ada) == :bruno

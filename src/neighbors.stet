@@ -8,6 +8,8 @@ pub table Neighbor | title: Str | pronoun: Str {
   dov              | "Dov"      | "his"
 }
 
+// The other three, always in the order Ada, Bruno, Cleo, Dov. The computers break ties by this
+// order, so using `rivals_clockwise` in its place changes their guesses and moves.
 pub fn Neighbor.rivals(self) -> List<Neighbor> { Neighbor.all.filter(other => other != self) }
 
 // All four, starting with this one. Every list that a person reads is in this order.
@@ -15,6 +17,7 @@ pub fn Neighbor.clockwise(self) -> List<Neighbor> {
   Neighbor.all[Int(self)..] + Neighbor.all[..Int(self)]
 }
 
+// The other three, starting with the next to move after this one.
 pub fn Neighbor.rivals_clockwise(self) -> List<Neighbor> {
   claim result.size == 3
   claim every other: Neighbor { result.has(other) == (other != self) }
@@ -65,3 +68,5 @@ test "a reader's lists start with the reader and go clockwise" {
   expect Neighbor.cleo.clockwise() == [:cleo, :dov, :ada, :bruno]
   expect Neighbor.dov.rivals_clockwise() == [:ada, :bruno, :cleo]
 }
+
+expect Neighbor.cleo.rivals() == [:ada, :bruno, :dov]
