@@ -86,6 +86,10 @@ const cost_of_rival_note = 0.4
 const discretion = 1.1  // the cost of going from unsuspected to found out
 const whim = 0.15       // the most that chance adds, so that close calls can't be predicted
 
+// The rounds that a computer allows for pegging up and delivering each note. With no more than that
+// left, it's writing late.
+const rounds_per_note = 3
+
 // How much a neighbor cares for each kind of mischief, where 1 is ordinary.
 data Temperament { spite: F64 = 1.0, nosiness: F64 = 1.0, slyness: F64 = 1.0 }
 
@@ -184,7 +188,7 @@ fn Mind.pegging_options(self) -> List<Option> {
   garments_left = @evidence.courtyard.basket(@me).size
   var options = List<Option>()
   if notes_left > 0 and garments_left > 0 {
-    is_pressed = rounds - @evidence.courtyard.round() <= 3 * notes_left
+    is_pressed = rounds - @evidence.courtyard.round() <= rounds_per_note * notes_left
     options.push(Option {
       action: :peg_note,
       worth: if is_pressed { worth_of_writing_late } else { worth_of_writing },

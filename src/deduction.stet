@@ -14,15 +14,23 @@ const chance_of_note = 0.6   // that a garment gets a note, while its owner has 
 const chance_of_bluff = 0.3  // that a haul has nothing to do with the hauler's notes
 const keenness = 4.0         // how strongly the other haulers prefer their best haul
 
+// A note's prospects on its way, where 1 is at its window. No spot is more than two hauls from
+// there.
+const prospect_one_haul_away = 0.55
+const prospect_two_hauls_away = 0.35
+
+// what's left of that outside a rival's window, where it can be searched
+const share_if_exposed = 0.5
+
 // How promising a note's position is, from 0 if it's off the line to 1 if it's at its window.
 pub fn prospect(line: Line, garment: Garment, to: Neighbor) -> F64 {
   spot = line.find(garment) else return 0.0
   distance = shortest_way(spot, window(to)).abs()
   if distance == 0 { return 1.0 }
 
-  nearness = if distance <= longest_haul { 0.55 } else { 0.35 }
+  nearness = if distance <= longest_haul { prospect_one_haul_away } else { prospect_two_hauls_away }
   is_exposed = garment.owner.rivals().any(rival => window(rival) == spot)
-  if is_exposed { nearness / 2.0 } else { nearness }
+  if is_exposed { nearness * share_if_exposed } else { nearness }
 }
 
 data Story {
