@@ -114,15 +114,29 @@ pub spec fn Game.allows(self, action: Action) -> Bool {
   }
 }
 
-// Takes the mover's turn, or fails with a Refusal.
+// Takes the mover's turn, or fails with a Refusal. The claims that matter most name the rule in
+// NOTES.md that they state. The others pin down the rest of what a move does.
 pub fn Game.play(edit self, action: Action) {
-  // A refused move changes nothing, and any other takes one turn. Hauling is always allowed.
-  claim if fails { identical(self, old self) }
-  claim if succeeds { @courtyard.moves.size == old @courtyard.moves.size + 1 }
-  claim if action is :haul(_) { fails == (old @courtyard).is_over() }
+  // Refusals. A move is made just if it's allowed, and a refused one changes nothing (rule 7).
   claim succeeds == (old self).allows(action)
+  claim if fails { identical(self, old self) }
 
-  // The public record gains a true account of the move.
+  // Sweethearts. Nobody has a change of heart (rule 4).
+  claim @sweethearts == old @sweethearts
+
+  // The line. A haul carries every garment the same distance, and other moves touch only the
+  // mover's peg (rule 1).
+  claim if succeeds {
+    every spot: Spot {
+      if action is :haul(distance) {
+        @courtyard.line.at(carried(spot, distance)) == (old @courtyard).line.at(spot)
+      } else if spot != window((old @courtyard).mover()) {
+        @courtyard.line.at(spot) == (old @courtyard).line.at(spot)
+      }
+    }
+  }
+
+  // The public record. It gains one move, whose deed is what was done.
   claim if succeeds {
     @courtyard.moves.last() is some(move)
       and @courtyard.moves == old @courtyard.moves + [move]
@@ -131,7 +145,6 @@ pub fn Game.play(edit self, action: Action) {
       and move.line_after == @courtyard.line
   }
 
-  // The deed that it records is what was done.
   claim if succeeds {
     move = @courtyard.moves[old @courtyard.moves.size]
     match move.deed {
@@ -143,46 +156,7 @@ pub fn Game.play(edit self, action: Action) {
     }
   }
 
-  // Nobody has a change of heart.
-  claim @sweethearts == old @sweethearts
-
-  // A haul carries every garment the same distance. Other moves touch only the mover's peg.
-  claim if succeeds {
-    every spot: Spot {
-      if action is :haul(distance) {
-        @courtyard.line.at(carried(spot, distance)) == (old @courtyard).line.at(spot)
-      } else if spot != window((old @courtyard).mover()) {
-        @courtyard.line.at(spot) == (old @courtyard).line.at(spot)
-      }
-    }
-  }
-
-  // No note is lost or readdressed, and one that has been delivered or intercepted stays that way.
-  claim @notes.size >= old @notes.size
-  claim every at, note in old @notes {
-    @notes[at].garment == note.garment and @notes[at].to == note.to
-  }
-
-  claim every at, note in old @notes { note.fate is :hanging or @notes[at] == note }
-
-  // A note that stops at its window is delivered, whoever hauled it there.
-  claim if succeeds and action is :haul(_) {
-    every at, note in old @notes {
-      if note.fate is :hanging and @courtyard.line.at(window(note.to)) == note.garment {
-        @notes[at].fate is :delivered(_)
-      }
-    }
-  }
-
-  // Nothing else delivers one.
-  claim every at, note in old @notes {
-    if note.fate is :hanging and @notes[at].fate is :delivered(_) {
-      action is :haul(_) and @courtyard.line.at(window(note.to)) == note.garment
-    }
-  }
-
-  // Pegging up a note writes one, in the mover's garment that now hangs outside their window.
-  // No other move writes any.
+  // New notes. Only pegging up a note writes one, in the garment that's now at the mover's window.
   claim if succeeds {
     @notes.size == old @notes.size + if action is :peg_note { 1 } else { 0 }
   }
@@ -195,14 +169,8 @@ pub fn Game.play(edit self, action: Action) {
       and @courtyard.line.at(window(mover)) == note.garment
   }
 
-  // A note is only lost to a search of its own garment.
-  claim every at, note in old @notes {
-    if note.fate is :hanging and @notes[at].fate is :intercepted(_) {
-      action is :search and (old @courtyard).line.outside((old @courtyard).mover()) == note.garment
-    }
-  }
-
-  // A note's fate follows from the public move, so it tells its writer nobody else's secrets.
+  // Earlier notes. All that happens to one follows from the public move, so it tells its writer
+  // nobody else's secrets (rule 5).
   claim if succeeds {
     turn = old @courtyard.moves.size
     every at, note in old @notes {
@@ -210,7 +178,24 @@ pub fn Game.play(edit self, action: Action) {
     }
   }
 
-  // A search takes the garment down, and tells the searcher just what was in it.
+  // Deliveries. A note that stops at its window is delivered, whoever hauled it there, and nothing
+  // else delivers one (rule 2).
+  claim if succeeds and action is :haul(_) {
+    every at, note in old @notes {
+      if note.fate is :hanging and @courtyard.line.at(window(note.to)) == note.garment {
+        @notes[at].fate is :delivered(_)
+      }
+    }
+  }
+
+  claim every at, note in old @notes {
+    if note.fate is :hanging and @notes[at].fate is :delivered(_) {
+      action is :haul(_) and @courtyard.line.at(window(note.to)) == note.garment
+    }
+  }
+
+  // Searches. One takes the garment down, and tells the searcher just what was in it. No other move
+  // finds anything.
   claim if succeeds and action is :search {
     mover = (old @courtyard).mover()
     @courtyard.line.outside(mover) is none
