@@ -1,4 +1,6 @@
-import ./sample_games { game_after, random_action, random_finished_game, twin_games }
+import ./sample_games {
+  game_after, game_after_attempts, random_finished_game, random_turns, twin_games,
+}
 
 // Fails if a computer tries a move that isn't allowed.
 fn played_out(take game: Game, seed: Int) -> Game {
@@ -10,12 +12,10 @@ fn played_out(take game: Game, seed: Int) -> Game {
 test "computers finish any game with legal moves" (seed: u32) {
   set_time_limit(120s)
   actions = hauls.map(distance => Action.haul(distance)) + [:peg_note, :peg_decoy, :search]
-  var rng = random.new(seed), game = game_after([], deal: rng.below(9))
-  for _ in 0..rng.below(70) {
-    game.play(actions[rng.below(actions.size)]) catch _ {}  // A refused move is just not made.
-  }
-
-  expect played_out(game, seed).courtyard.moves.size == 48
+  var rng = random.new(seed)
+  deal = rng.below(9)
+  attempts = List.filled_by(rng.below(70), _ => actions[rng.below(actions.size)])
+  expect played_out(game_after_attempts(attempts, deal), seed).courtyard.moves.size == 48
 }
 
 test "computers deliver, intercept and hang decoys, and guess well but not perfectly" {
@@ -128,19 +128,13 @@ fn delivered_after(take game: Game, action: Action) -> Int {
 test "no haul would have left a computer with more notes delivered than its last move does" {
   set_time_limit(120s)
   var chances = 0
-  for seed in 0..150 {
-    var rng = random.new(seed), game = game_after([], deal: seed % 9)
-    while not game.courtyard.is_over() {
-      if game.courtyard.round() == 12 {
-        outcomes = hauls.map(distance => delivered_after(game, :haul(distance)))
-        expect outcomes.max() == delivered_after(game, choose_action(game, edit rng))
-        if outcomes.min() != outcomes.max() { chances += 1 }
-      }
-
-      // Notes are held back until late, so that some are still on the line.
-      action = random_action(edit rng)
-      if action is :peg_note and game.courtyard.round() < 8 { continue }
-      game.play(action) catch _ {}  // A refused move is just not made.
+  for seed in 0..300 {
+    // Notes are held back until late, so that some are still on the line.
+    var rng = random.new(seed)
+    for turn in random_turns(edit rng, first_round_for_notes: 8).last_items(4) {
+      outcomes = hauls.map(distance => delivered_after(turn.before, :haul(distance)))
+      expect outcomes.max() == delivered_after(turn.before, choose_action(turn.before, edit rng))
+      if outcomes.min() != outcomes.max() { chances += 1 }
     }
   }
 

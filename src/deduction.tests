@@ -1,6 +1,6 @@
 import ./evidence { evidence_for }
 import ./game { Action }
-import ./sample_games { game_after }
+import ./sample_games { game_after, game_after_attempts }
 
 const adas_shirt = Garment { owner: :ada, kind: :shirt }
 
@@ -49,13 +49,7 @@ test "however oddly people play, the truth is never ruled out" (
   actions: List<Action>,
   observer: Neighbor,
 ) {
-  var game = game_after([])
-
-  // A refused move is just not made.
-  for action in actions {
-    game.play(action) catch _ {}
-  }
-
+  game = game_after_attempts(actions)
   suspicions = Suspicions.new(evidence_for(observer, game))
   for admirer in Neighbor.all {
     expect suspicions.chance_of_love(admirer, game.sweethearts.of(admirer)) > 0.0

@@ -1,7 +1,7 @@
 import random
 import ./courtyard { hauls }
 import ./game { Action }
-import ./sample_games { game_after, random_action, twin_games }
+import ./sample_games { Turn, game_after, random_turns, twin_games }
 
 fn latest_turn(you: Neighbor, game: Game) -> Text {
   account(you, game, game.courtyard.moves.size - 1)
@@ -156,14 +156,11 @@ fn secrets_due(you: Neighbor, action: Action, mover: Neighbor, ended: [Note]) ->
 
 test "in any game, you're told what each search of yours finds and how each note ends" (seed: u32) {
   you = each(Neighbor.all)
-  var rng = random.new(seed), game = game_after([], deal: rng.below(9))
-  while not game.courtyard.is_over() {
-    before = copy game
-    action = random_action(edit rng)
-    game.play(action) catch _ { continue }
-    told = latest_turn(you, game)
+  var rng = random.new(seed)
+  for Turn { before, action, after } in random_turns(edit rng) {
+    told = latest_turn(you, after)
     expect told.split_text("\n  * ").list()[1..].join("\n")
-      == secrets_due(you, action, before.courtyard.mover(), notes_ended(before, game)).join("\n")
+      == secrets_due(you, action, before.courtyard.mover(), notes_ended(before, after)).join("\n")
   }
 }
 
@@ -245,16 +242,14 @@ fn as_foretold(told: Str) -> Text {
 }
 
 test "on any turn, each haul does what trying it said" (seed: u32) {
-  var rng = random.new(seed), game = game_after([], deal: rng.below(9))
-  while not game.courtyard.is_over() {
+  var rng = random.new(seed)
+  for Turn { before: game, .. } in random_turns(edit rng) {
     you = game.courtyard.mover()
     for distance in hauls {
       var hauled = copy game
       hauled.play(:haul(distance))
       expect preview(you, game, distance) == as_foretold(latest_turn(you, hauled))
     }
-
-    game.play(random_action(edit rng)) catch _ {}  // A refused move is just not made.
   }
 }
 

@@ -11,6 +11,19 @@ pub fn game_after(actions: [Action], deal: Int = 1) -> Game {
   game
 }
 
+// The game after the move, or none if it's refused.
+fn after_move(take game: Game, action: Action) -> Game? {
+  game.play(action) catch _ { return none }
+  game
+}
+
+// Like `game_after`, but a move that's refused is just not made.
+pub fn game_after_attempts(actions: [Action], deal: Int = 1) -> Game {
+  var game = game_after([], deal)
+  for action in actions { game = after_move(game, action) else continue }
+  game
+}
+
 // This may not be allowed. Hauls are the minority, so that garments are often searched.
 pub fn random_action(edit rng: Rng) -> Action {
   match rng.below(5) {
@@ -21,13 +34,25 @@ pub fn random_action(edit rng: Rng) -> Action {
   }
 }
 
-pub fn random_finished_game(edit rng: Rng) -> Game {
-  var game = game_after([], deal: rng.below(9))
+pub data Turn { before: Game, action: Action, after: Game }
+
+// Every turn of a whole game of random moves, with a random deal.
+pub fn random_turns(edit rng: Rng, first_round_for_notes: Int = 1) -> List<Turn> {
+  var game = game_after([], deal: rng.below(9)), turns = List<Turn>()
   while not game.courtyard.is_over() {
-    game.play(random_action(edit rng)) catch _ {}  // A refused move is just not made.
+    action = random_action(edit rng)
+    if action is :peg_note and game.courtyard.round() < first_round_for_notes { continue }
+    after = after_move(game, action) else continue
+    turns.push(Turn { before: game, action, after })
+    game = after
   }
 
-  game
+  turns
+}
+
+pub fn random_finished_game(edit rng: Rng) -> Game {
+  turns = random_turns(edit rng)
+  turns[turns.size - 1].after
 }
 
 // Two whole games, as they stand after each turn, which the observer shouldn't be able to tell
@@ -47,9 +72,8 @@ pub fn twin_games(observer: Neighbor, seed: Int) -> List<(Game, Game)> {
     }
 
     // A move is left out if either game refuses it, or the observer would find different things.
-    var next_one = copy one, next_other = copy other
-    next_one.play(action) catch _ { continue }
-    next_other.play(lookalike) catch _ { continue }
+    next_one = after_move(one, action) else continue
+    next_other = after_move(other, lookalike) else continue
     if is_observer and action is :search {
       if next_one.findings.last()?.note_for != next_other.findings.last()?.note_for { continue }
     }
