@@ -7,12 +7,43 @@ fn latest_turn(you: Neighbor, game: Game) -> Text {
   account(you, game, game.courtyard.moves.size - 1)
 }
 
+// account: what you're told of a move
+
+test "pegging names the garment" {
+  round: List<Action> = [:peg_note, :peg_decoy, :haul(2), :haul(-1)]
+  expect latest_turn(:ada, game_after([:peg_note])) == "You peg up a shirt."
+  expect latest_turn(:ada, game_after(round + [:peg_note, :peg_note])) == "Bruno pegs up a sock."
+  expect latest_turn(:ada, game_after(round + round + [:peg_decoy])) == "You peg up an apron."
+}
+
 test "a haul lists what stops at the windows, and tells you of your own delivery" {
   expect latest_turn(:ada, game_after([:peg_note, :peg_note, :haul(3)])) == """
     Cleo hauls +3.
         your shirt stops at Bruno's window
         Bruno's shirt stops at Cleo's window
       * Unseen, your note slips in at Bruno's window. Delivered!
+    """
+}
+
+test "a haul says what stops at your own window too" {
+  expect latest_turn(:ada, game_after([:haul(1), :peg_note, :haul(-3)]))
+    == "Cleo hauls -3.\n    Bruno's shirt stops at your window"
+}
+
+test "a haul's stops start at the reader's window" {
+  game = game_after([:peg_note, :peg_note, :peg_decoy, :haul(3)])
+  expect latest_turn(:cleo, game) == """
+    Dov hauls +3.
+        Bruno's shirt stops at your window
+        your shirt stops at Dov's window
+        Ada's shirt stops at Bruno's window
+    """
+  expect latest_turn(:bruno, game) == """
+    Dov hauls +3.
+        Ada's shirt stops at your window
+        your shirt stops at Cleo's window
+        Cleo's shirt stops at Dov's window
+      * Unseen, your note slips in at Cleo's window. Delivered!
     """
 }
 
@@ -32,78 +63,6 @@ test "you're told when your note is intercepted" {
     """
 }
 
-test "the situation says how far each of your notes has to go" {
-  near =
-    situation(:ada, game_after([:peg_note, :haul(3), :peg_decoy, :peg_decoy, :peg_note, :haul(1)]))
-  expect near.contains("You love Bruno. Delivered: 1. Left to peg: 4 garments, 1 note.")
-  expect near.ends_with("The note in your sock has +2 to go (one haul).")
-  expect situation(:ada, game_after([:peg_note, :haul(-2)])).ends_with("has +5 to go (two hauls).")
-  expect situation(:ada, game_after([:peg_note, :haul(-2), :haul(-3)]))
-    .ends_with("-4 to go (two hauls).")
-}
-
-test "the situation lists every note on its way, and doesn't count a lost one as delivered" {
-  lost: List<Action> = [:peg_note, :haul(-1), :haul(-2), :search]
-  second: List<Action> = [:peg_note, :haul(-1), :haul(-2), :haul(-1)]
-  third: List<Action> = [:peg_note, :haul(2), :haul(3), :haul(1)]
-  expect situation(:ada, game_after(lost + second + third)).ends_with("""
-    You love Bruno. Delivered: 0. Left to peg: 3 garments, 0 notes.
-    The note in your sock has +1 to go (one haul).
-    The note in your apron has -3 to go (one haul).
-    """)
-}
-
-test "the situation names the round" {
-  round = each(1..=12)
-  game = game_after(List.filled(4 * (round - 1), Action.haul(1)))
-  expect situation(:ada, game).starts_with("\n=== Round {round} of 12 ===\n")
-}
-
-test "dusk shows what the last move did, and no distance for a note that still hangs" {
-  eleventh: List<Action> = [:peg_note, :haul(1), :haul(1), :haul(-1)]
-  twelfth: List<Action> = [:peg_note, :haul(1), :haul(-1), :haul(2)]
-  game = game_after(List.filled(40, Action.haul(1)) + eleventh + twelfth)
-  expect situation_at_dusk(:ada, game) == """
-
-    === Dusk ===
-                   [ YOU ]                      [ Bruno ]
-       .----+---->----+---->----+---->----+---->----+---->----+----.
-                                       my:sock   my:shirt
-      (O)                                                         (O)
-
-       '----+----<----+----<----+----<----+----<----+----<----+----'
-                   [ Dov ]                       [ Cleo ]
-    You love Bruno. Delivered: 1.
-    """
-}
-
-test "a haul says what stops at your own window too" {
-  expect latest_turn(:ada, game_after([:haul(1), :peg_note, :haul(-3)]))
-    == "Cleo hauls -3.\n    Bruno's shirt stops at your window"
-}
-
-test "until you search, you're told nothing of your rivals' secrets" (actions: List<Action>) {
-  you = Neighbor.ada
-
-  // You love Bruno in both deals. In the second, your rivals love others, and write no notes.
-  var one = game_after([], deal: 1), other = game_after([], deal: 2)
-  for action in actions {
-    is_yours = one.courtyard.mover() == you
-    if is_yours and action is :search { continue }
-    one.play(action) catch _ { continue }
-    other.play(if action is :peg_note and not is_yours { :peg_decoy } else { action })
-    expect latest_turn(you, one) == latest_turn(you, other)
-      and situation(you, one) == situation(you, other)
-  }
-}
-
-test "your searches tell you nothing but what they find" (you: Neighbor, seed: u32) {
-  for (one, other) in twin_games(you, seed) {
-    expect latest_turn(you, one) == latest_turn(you, other)
-      and situation(you, one) == situation(you, other)
-  }
-}
-
 test "you aren't told what a rival's search finds, even after one of your own" {
   yours: List<Action> = [:peg_decoy, :haul(1), :haul(1), :haul(-2), :search]
   cleos: List<Action> = [
@@ -116,19 +75,6 @@ test "you aren't told what a rival's search finds, even after one of your own" {
   ]
   expect latest_turn(:ada, game_after(yours + cleos))
     == "Cleo takes down Bruno's shirt and looks inside."
-}
-
-test "you're told your own sweetheart in every deal" {
-  deal = each(0..9)
-  sweetheart = ["Bruno", "Cleo", "Dov"][deal / 3]
-  expect situation(:ada, game_after([], deal)).contains("\nYou love {sweetheart}. ")
-}
-
-test "pegging names the garment" {
-  round: List<Action> = [:peg_note, :peg_decoy, :haul(2), :haul(-1)]
-  expect latest_turn(:ada, game_after([:peg_note])) == "You peg up a shirt."
-  expect latest_turn(:ada, game_after(round + [:peg_note, :peg_note])) == "Bruno pegs up a sock."
-  expect latest_turn(:ada, game_after(round + round + [:peg_decoy])) == "You peg up an apron."
 }
 
 // The notes that were on their way before a move, and aren't after it.
@@ -164,21 +110,46 @@ test "in any game, you're told what each search of yours finds and how each note
   }
 }
 
-test "a haul's stops start at the reader's window" {
-  game = game_after([:peg_note, :peg_note, :peg_decoy, :haul(3)])
-  expect latest_turn(:cleo, game) == """
-    Dov hauls +3.
-        Bruno's shirt stops at your window
-        your shirt stops at Dov's window
-        Ada's shirt stops at Bruno's window
-    """
-  expect latest_turn(:bruno, game) == """
-    Dov hauls +3.
-        Ada's shirt stops at your window
-        your shirt stops at Cleo's window
-        Cleo's shirt stops at Dov's window
-      * Unseen, your note slips in at Cleo's window. Delivered!
-    """
+test "a move that's told late reads as it did when it was made" (you: Neighbor, seed: u32) {
+  games = twin_games(you, seed).map(((one, _)) => one)
+  for turn, game in games {
+    expect account(you, games[games.size - 1], turn) == latest_turn(you, game)
+  }
+}
+
+// situation: the courtyard and your own affairs
+
+test "the situation names the round" {
+  round = each(1..=12)
+  game = game_after(List.filled(4 * (round - 1), Action.haul(1)))
+  expect situation(:ada, game).starts_with("\n=== Round {round} of 12 ===\n")
+}
+
+test "you're told your own sweetheart in every deal" {
+  deal = each(0..9)
+  sweetheart = ["Bruno", "Cleo", "Dov"][deal / 3]
+  expect situation(:ada, game_after([], deal)).contains("\nYou love {sweetheart}. ")
+}
+
+test "the situation says how far each of your notes has to go" {
+  near =
+    situation(:ada, game_after([:peg_note, :haul(3), :peg_decoy, :peg_decoy, :peg_note, :haul(1)]))
+  expect near.contains("You love Bruno. Delivered: 1. Left to peg: 4 garments, 1 note.")
+  expect near.ends_with("The note in your sock has +2 to go (one haul).")
+  expect situation(:ada, game_after([:peg_note, :haul(-2)])).ends_with("has +5 to go (two hauls).")
+  expect situation(:ada, game_after([:peg_note, :haul(-2), :haul(-3)]))
+    .ends_with("-4 to go (two hauls).")
+}
+
+test "the situation lists every note on its way, and doesn't count a lost one as delivered" {
+  lost: List<Action> = [:peg_note, :haul(-1), :haul(-2), :search]
+  second: List<Action> = [:peg_note, :haul(-1), :haul(-2), :haul(-1)]
+  third: List<Action> = [:peg_note, :haul(2), :haul(3), :haul(1)]
+  expect situation(:ada, game_after(lost + second + third)).ends_with("""
+    You love Bruno. Delivered: 0. Left to peg: 3 garments, 0 notes.
+    The note in your sock has +1 to go (one haul).
+    The note in your apron has -3 to go (one haul).
+    """)
 }
 
 test "the situation is the reader's own" {
@@ -191,12 +162,25 @@ test "the situation is the reader's own" {
   expect situation_at_dusk(:bruno, game).ends_with("\nYou love Cleo. Delivered: 1.")
 }
 
-test "a move that's told late reads as it did when it was made" (you: Neighbor, seed: u32) {
-  games = twin_games(you, seed).map(((one, _)) => one)
-  for turn, game in games {
-    expect account(you, games[games.size - 1], turn) == latest_turn(you, game)
-  }
+test "dusk shows what the last move did, and no distance for a note that still hangs" {
+  eleventh: List<Action> = [:peg_note, :haul(1), :haul(1), :haul(-1)]
+  twelfth: List<Action> = [:peg_note, :haul(1), :haul(-1), :haul(2)]
+  game = game_after(List.filled(40, Action.haul(1)) + eleventh + twelfth)
+  expect situation_at_dusk(:ada, game) == """
+
+    === Dusk ===
+                   [ YOU ]                      [ Bruno ]
+       .----+---->----+---->----+---->----+---->----+---->----+----.
+                                       my:sock   my:shirt
+      (O)                                                         (O)
+
+       '----+----<----+----<----+----<----+----<----+----<----+----'
+                   [ Dov ]                       [ Cleo ]
+    You love Bruno. Delivered: 1.
+    """
 }
+
+// preview: what a haul would do
 
 test "a tried haul lists its stops from your window, and marks only your own delivery" {
   // A real haul of +3 would deliver all three notes.
@@ -253,8 +237,12 @@ test "on any turn, each haul does what trying it said" (seed: u32) {
   }
 }
 
-test "trying a haul tells you nothing of your rivals' secrets" (you: Neighbor, seed: u32) {
+// Secrecy
+
+test "you're told nothing of your rivals' secrets but what you find" (you: Neighbor, seed: u32) {
   for (one, other) in twin_games(you, seed) {
+    expect latest_turn(you, one) == latest_turn(you, other)
+    expect situation(you, one) == situation(you, other)
     for distance in hauls {
       expect preview(you, one, distance) == preview(you, other, distance)
     }
