@@ -56,8 +56,9 @@ fn ask_for_guess(you: Neighbor, rival: Neighbor, game: Game, edit input: io.Read
     .filter(other => other != rival)
     .map(other => if other == you { "me" } else { other.title })
     .join(", ")
+  question = "Who does {rival.title} love? ({choices})"
   loop {
-    line = ask("Who does {rival.title} love? ({choices})", edit input)
+    line = ask(question, edit input)
     match commands.parse_answer(line, you, rival) {
       :guess(named) => return named
       :aside(aside, hint) => {
