@@ -105,11 +105,14 @@ fn is_command(line: Str) -> Bool {
 // Reads "me", a name or an initial.
 pub fn parse_neighbor(line: Str, you: Neighbor) -> Neighbor? {
   word = line.trim()
-  if is_word(word, "me") { return you }
-  Neighbor.all.first_where(
-    each => is_word(word, each.name) or is_word(word, each.name.first_bytes(1))
-  )
+  if word.equals_no_case_ascii("me") { return you }
+  Neighbor.all.first_where(each => spelling(word, each) is not none)
 }
 
-// Every name that's typed at a prompt is matched by this.
-pub fn is_word(line: Str, word: Str) -> Bool { line.trim().equals_no_case_ascii(word) }
+pub type Spelling = in_full | initial
+
+// How the word names the neighbor, if it does. Every name that's typed at a prompt is matched here.
+pub fn spelling(word: Str, neighbor: Neighbor) -> Spelling? {
+  if word.equals_no_case_ascii(neighbor.name) { return :in_full }
+  if word.equals_no_case_ascii(neighbor.name.first_bytes(1)) { :initial } else { none }
+}

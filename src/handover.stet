@@ -13,7 +13,7 @@ pub fn hand_over(you: Neighbor, edit input: io.Reader) {
   prompt = "Pass the keyboard to {you.title}. {you.title}, type your name."
   loop {
     line = ask_between_turns(prompt, edit input)
-    if commands.is_word(line, you.name) { return }
+    if commands.spelling(line.trim(), you) == :in_full { return }
   }
 }
 
