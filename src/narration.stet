@@ -104,6 +104,7 @@ fn foreseen_stops(you: Neighbor, game: Game, distance: Haul) -> List<Stop> {
 
 // A rival's delivery isn't foretold, since that would give away their note and their sweetheart.
 fn delivers_your_note(stop: Stop, you: Neighbor, game: Game, distance: Haul) -> Bool {
+  if stop.garment.owner != you { return false }
   line = game.courtyard.line.hauled(distance)
   game.notes_from(you).any(note => note.to == stop.host and note.arrives_on(line))
 }
@@ -173,6 +174,7 @@ pub fn tried_hauls_come_true(you: Neighbor, game: Game, distance: Haul) -> Proof
   prove every stop: Stop {
     delivers_your_note(stop, you, game, distance) == any note in game.notes {
       line.outside(stop.host) == note.garment
+        and stop.garment.owner == you
         and note.garment.owner == you
         and note.to == stop.host
         and note.fate is :hanging
