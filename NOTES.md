@@ -32,19 +32,17 @@ Starting and leaving:
 - The closing line gives the seed, and `--players` in turn order unless Ada is the only person.
 - `quit`, or the end of the input, ends the game with no finale and exit code 0. Input that can't be read
   exits with 1.
-- Ctrl-C drops a half-typed line, and doesn't wait for lines that were typed ahead.
+- Ctrl-C drops a half-typed line, and doesn't wait for lines that were typed ahead. After the goodbye, the
+  program ends by that signal, so a shell shows the exit code 130.
 
 Typing and reading:
 - Letter case, and spaces around what you type, don't matter. A line has no limit on its length.
 - Every list of neighbors, ties included, starts with the reader and goes clockwise.
-- The picture doesn't turn. `[ YOU ]` and `my:` mark the reader's window and laundry.
-- The rules come on your first turn, with a blank line before any moves that were made earlier.
+- On your first turn, a blank line parts the rules from any moves that were made earlier.
 
 Turns:
-- Ada moves first, whoever plays her. Turns then go clockwise: Bruno, Cleo, Dov.
-- The loop has twelve pegs, and a window at every third.
 - Garments are pegged up in a fixed order, and one that's taken down doesn't come back.
-- A delivery is announced only to the note's writer. The garment stays on the line, empty.
+- After a delivery, which only the note's writer is told of, the garment stays on the line, empty.
 - Everyone sees a search, but only the searcher and the garment's owner know what it found.
 - You may search your own garment to free the peg, and you lose any note that's in it.
 - `try` takes the distances that `haul` does, and lists the stops in a haul's order. With none, it says

@@ -1,18 +1,11 @@
 # Notes on the Clothesline
 
-A hidden-destination game for the terminal, for one to four people at one keyboard. Four neighbors
-share one pulley loop, and each secretly loves someone at another window. Hauling your love note
-closer also carries everyone else's notes past other windows.
+This is a game of bluff for the terminal, for one to four people at one keyboard. Four neighbors share a
+looped clothesline, and each secretly loves one of the others. You hide love notes in your laundry and
+haul them to your sweetheart's window, while trying not to give away whose window that is. Every haul
+also moves everyone else's laundry.
 
-                   [ YOU ]                      [ Bruno ]
-       .----+---->----+---->----+---->----+---->----+---->----+----.
-         D:shirt                       my:shirt   B:sock
-      (O)                                                         (O)
-                    D:sock   C:shirt              C:sock   B:shirt
-       '----+----<----+----<----+----<----+----<----+----<----+----'
-                   [ Dov ]                       [ Cleo ]
-
-## Running it
+## Starting a game
 
     stet build
     tmp/main                       # a new deal, with you as Ada against three computers
@@ -20,47 +13,95 @@ closer also carries everyone else's notes past other windows.
     tmp/main --players cleo        # play from another window
     tmp/main --players ada,cleo    # two people and two computers
 
-Giving `--seed` or `--players` twice is an error, even with the same value.
+Each option can be given only once.
 
-## Playing
+## How to play
 
-You have six garments, three notes and twelve turns. Type one move on each line:
+You have six garments, three notes and twelve turns. Ada moves first, and the turns go clockwise. On your
+turn, type one of these moves:
 
 | Type | To |
 |-|-|
 | `note` or `n` | peg up a garment with a note inside, if the peg outside your window is free |
 | `decoy` or `d` | peg up an empty one, which looks just the same |
-| `haul +2`, `haul -1`, or just the number | move the whole line up to three pegs, with or against the arrows |
+| `haul +2`, `haul -1`, or just the number | move the whole line one to three pegs, with the arrows (+) or against them (-) |
 | `search` or `s` | take down what hangs outside your window, and read and keep any note in it |
 
-`try N`, `look` or `l`, `clues` or `c`, `help` or `?`, and `quit` don't take a turn. Ctrl-C prints
-what `quit` would, even with half a line typed, and a shell then shows the exit code 130.
+Your note is secretly delivered when anyone's haul stops it at your sweetheart's window. Passing the
+window isn't enough.
 
-`try -3` says what `haul -3` would do, and then asks for your move again. Try as often as you like:
+These words are free, and don't take your turn:
 
-    If you haul -3:
-        Bruno's shirt would stop at your window
-        your shirt would stop at Dov's window, delivering a note
+| Type | To |
+|-|-|
+| `try -3` | see what that haul would do, and whether it would deliver a note of yours |
+| `look` or `l` | see the line again |
+| `clues` or `c` | open your notebook, which lists your searches and where your rivals have hauled their own laundry |
+| `help` or `?` | read the rules again |
+| `quit` | leave the game, as Ctrl-C does too |
 
-It only marks your own notes, since a rival's are secret. At dusk there's nothing left to try.
+After the last round comes dusk, when everyone guesses whom each rival loves. Answer each question with a
+name, or `me`. An answer is final. You can shorten Ada and Bruno to `a` and `b`, but `c` and `d` are
+commands, so type Cleo and Dov in full. Every free word but `try` still works.
 
-A note is secretly delivered when anyone's haul stops it at the right window. After the last round,
-everyone names each rival's sweetheart, and the finale reveals every letter and decoy. A delivered
-note scores 3, and a right name scores 2.
+The finale then reveals every letter and decoy. Each delivered note scores 3 and each right guess scores
+2, and the most points win.
 
-At dusk, answer each question with a name, `me`, `a` or `b`. An answer is final. `look`, `clues` and
-`help` work there too, and then the same question is asked again. `c` and `d` are short for `clues` and
-`decoy`, and are never answers, so type Cleo's and Dov's names in full.
+The computers watch whose laundry each haul helps, and bluff in their turn. Bruno likes to spoil your
+plans, Cleo is nosy, and Dov covers his tracks. Ada is ordinary.
 
-The computers watch whose laundry each haul helps, and bluff in their turn. Bruno likes to spoil
-your plans, Cleo is nosy, and Dov covers his tracks. Ada is ordinary. On its last turn, a computer
-always delivers a note of its own if a haul can.
+## An example
+
+Run `tmp/main --seed 7`, and type `note`, `try -3` and `-3`. After the rules and a picture of the empty
+line, your screen shows this:
+
+```
+Your move? (note, decoy, haul N, search)
+note
+You peg up a shirt.
+Bruno pegs up a shirt.
+Cleo pegs up a shirt.
+Dov pegs up a shirt.
+
+=== Round 2 of 12 ===
+               [ YOU ]                      [ Bruno ]
+   .----+---->----+---->----+---->----+---->----+---->----+----.
+               my:shirt                      B:shirt
+  (O)                                                         (O)
+               D:shirt                       C:shirt
+   '----+----<----+----<----+----<----+----<----+----<----+----'
+               [ Dov ]                       [ Cleo ]
+You love Dov. Delivered: 0. Left to peg: 5 garments, 2 notes.
+The note in your shirt has -3 to go (one haul).
+Your move? (note, decoy, haul N, search)
+try -3
+If you haul -3:
+    Bruno's shirt would stop at your window
+    Cleo's shirt would stop at Bruno's window
+    Dov's shirt would stop at Cleo's window
+    your shirt would stop at Dov's window, delivering a note
+Your move? (note, decoy, haul N, search)
+-3
+You haul -3.
+    Bruno's shirt stops at your window
+    Cleo's shirt stops at Bruno's window
+    Dov's shirt stops at Cleo's window
+    your shirt stops at Dov's window
+  * Unseen, your note slips in at Dov's window. Delivered!
+```
+
+The picture shows the loop from above, the same way up for everyone. Each `(O)` is a pulley, and each `+`
+is one of the twelve pegs. There's a window at every third peg, with its neighbor's name in brackets. A
+garment is written beside its peg, after its owner's initial, so `D:shirt` is Dov's shirt and `my:shirt`
+is yours. Here, `haul -3` moves your shirt three pegs against the arrows, around the left pulley to Dov.
+
+A line that starts with `*` is shown only to you.
 
 ## Playing together
 
-`--players` names the neighbors that people play: one to four of `ada`, `bruno`, `cleo` and `dov`, in
-any order and letter case, with commas between them. Spaces around a name don't matter, as in
-`--players "ada, cleo"`. Computers play the rest. With several people, each turn is private:
+Give `--players` one to four of `ada`, `bruno`, `cleo` and `dov`, with commas between them. Their order,
+their letter case and spaces around them don't matter. Computers play the rest. With several people, each
+turn is private:
 
 1. At `Pass the keyboard to Cleo. Cleo, type your name.`, the others look away, and Cleo types her
    name in full.
@@ -68,8 +109,8 @@ any order and letter case, with commas between them. Spaces around a name don't 
 3. She makes her move, and sees its result.
 4. She presses Enter, which wipes the screen and its scrollback.
 
-At dusk each person has one more private turn, to name the sweethearts. Then everyone reads the
-finale together. `quit` or Ctrl-C, at any prompt, wipes the screen and ends the game for everyone.
+At dusk each person has one more private turn, to make their guesses. Then everyone reads the finale
+together. At any prompt, `quit` or Ctrl-C wipes the screen and ends the game for everyone.
 
 The privacy has limits:
 
@@ -82,78 +123,35 @@ The privacy has limits:
 
 ## What's proved
 
-The proofs cover what the program works out. Its wording, and when and whether that reaches the screen,
-are only tested.
+`stet prove` proves these for every game, unless the program crashes:
 
-The line and the notes:
-
-- A haul of any length carries every garment the same distance, so order and spacing are kept.
-  Pegging and searching touch only the peg outside the mover's window.
-- A note is delivered only by a haul that stops it at its writer's sweetheart's window, and such a
-  haul always delivers it. Until then it stays on the line, unless its garment is searched.
-- In round 12, if any haul would deliver one of a computer's own notes, it makes such a haul.
-- A search takes the garment down, and records for the searcher just what was in it.
-- Until the game is over, a haul is always allowed, a search just when something hangs outside your
-  window, and pegging just when that peg is free and you have a garment, and for a note, a note
-  left. A refused move changes nothing, and your turn only ends with one move that was allowed.
-
-Trying a haul:
-
-- A try changes nothing in the game.
-- If you then make that haul, it has just the stops that were worked out for the try, in the same
-  order. It delivers a note of yours at each stop that was marked, and at no other.
-
-The deal and the score:
-
-- Everyone has a different sweetheart, nobody is their own, and no move changes that. The deal is a
-  single draw from the nine possible ones.
-- A score is 3 for each of your delivered notes and 2 for each rival that you named rightly, and the
-  winners are those whom nobody outscores.
-- Nothing that's a move or a free word on your turn, such as `d` or `c`, is ever taken as your answer
-  to a question at dusk.
-
-The secrets:
-
-- A computer's guesses depend only on the public moves and on its own searches.
-- A computer's move is always allowed, and depends only on those, its own sweetheart and notes, and
-  random numbers. One computer's secrets never change the random numbers that the next one gets.
-- What you're told at the start of your turn, about each move, and by `try` and `look` depends only on
-  the public moves and on your own searches, sweetheart and notes. Your notebook is never given anyone
-  else's searches.
-- Every deal looks the same at the start, and each move is recorded as it was made.
-- Pegging up a note looks just like pegging up a decoy, and only a search tells a rival which it was.
-  What becomes of your own notes follows from the public moves, so it gives away nobody's secret.
-
-Sharing the keyboard:
-
-- With several people, your view of the courtyard, your tries, your notebook and your account of each
-  move are only worked out after you've typed your full name, and before the next wipe. That they're
-  also printed before that wipe, and that nothing else holds a secret, is only tested.
-- Every private turn is followed by a wipe, before the next handover or the finale. So is one that's
-  cut short by `quit`, or by input that ends or can't be read. That Ctrl-C ends a turn in the same way
-  is only tested, and a crash or another signal leaves it on the screen.
-- Your account of each move is worked out once, in order, before you next move or guess.
-
-The proofs don't rule out a crash, or say which typed word means what. They take as given where the
-windows are, who plays, whose turn it is, when the game is over and what's left in a basket.
+- Garments keep their order and spacing, however far the line is hauled.
+- A note is delivered when a haul stops it at its writer's sweetheart's window, and at no other time.
+- Everyone has a different sweetheart, and nobody is their own.
+- Every move that the rules allow is accepted. Any other changes nothing, and doesn't cost your turn.
+- Trying a haul changes nothing, and making it has the stops, and the deliveries of your notes, that the
+  try foresaw.
+- A move or a free word is never taken as your answer at dusk.
+- Only delivered notes and right guesses score, and the most points win.
+- Until the finale, a rival's note looks just like a decoy unless you search it. The reports of moves,
+  `look` and `try` depend on no secrets but your own and those that your searches found.
+- A computer guesses from the public moves and its own searches alone, and its moves use nobody else's
+  secrets. On its last turn, it delivers a note of its own if any haul can.
+- With several people, a private turn starts only when its player's name is typed. A wipe follows each
+  one, even if `quit` or the end of the input cuts it short.
 
 ## What's only tested
 
-- The windows, the turns, the baskets and the reason for each refusal, against a plain model of the
-  rules, in whole random games.
-- That the program prints the narration, the notebook and the finale at the right times and nothing
-  else, and scores the names that you typed. Whole games are compared with a plain script of them, for
-  all fifteen ways to seat people.
-- Reading `--players`, refusing a repeated option, the order of each list of neighbors, the bytes of the
-  wipe, and that nothing you see before the finale depends on a rival's answers.
-- That `quit`, the end of the input and Ctrl-C print the same wipe and goodbye, at prompts drawn from
-  whole games, and that Ctrl-C does so in a real terminal and ends the program as interrupted.
-- That each free word at dusk shows the right thing and leaves your earlier answers alone, and that
-  nothing there tells you whether an answer was right.
-- The wording of `try`, and that a game with tries prints all else just as it would without them.
-- Commands, the picture, and the wording of the narration, the notebook and the finale, including
-  that the finale reveals every letter and decoy, and shows the right scores.
-- That the draw is even, by counting the deals of 450 seeds, and that a seed repeats a game.
-- That the computers' random numbers come from the seed alone.
-- That the computers play and guess sensibly, and never guess against a note that they've read.
-- That the program doesn't crash.
+The proofs stop short of the screen, so `stet test --scripts` checks the rest:
+
+- The right words are printed at the right time, and nothing else is. That covers the picture, the
+  notebook, the finale and the wipe. You see every move once, in order, and before the finale you see no
+  rival's guesses, and no secrets that you haven't found.
+- Options and typed words mean what this page says, and the guesses that you type are the ones scored.
+- The windows, the order of turns, the baskets and the game's length match a plain model of the rules.
+  The proofs take those as given.
+- Ctrl-C leaves the game as `quit` does.
+- Every deal is about as likely as any other, and a seed repeats a game.
+- The computers play and guess sensibly, and the program doesn't crash.
+
+NOTES.md has the finer rules.

@@ -3,7 +3,7 @@
 import server/scenarios { run_command }
 import ./script { groups, option_for, random_script }
 import ./transcripts { saved_transcript }
-import ./wording { hide, not_a_choice, wipe }
+import ./wording { hide, not_a_choice, wipe, your_move }
 
 // Running the program
 
@@ -127,5 +127,23 @@ test "a perfect game, with a negative seed, CR LF and no end to its last line" w
   lines = "note -3 search note 3 note search search 2 search search search cleo bruno ada"
   with_program(() => {
     expect transcript(lines.replace(" ", "\r\n"), seed: -4) == saved_transcript("crlf_game")
+  })
+}
+
+const readme: Str = embed "../README.md"
+
+test "the example in README.md runs as shown" with scenarios {
+  example = readme.split_text("```\n").get(1) else panic("README.md has no example")
+  var input = "", shown = "", is_typed = false
+  for line in example.lines() {
+    if is_typed { input.add("{line}\n") } else { shown.add("{line}\n") }
+    is_typed = line == your_move
+  }
+
+  expect input == "note\ntry -3\n-3\n"
+  with_program(() => {
+    output = transcript(input, seed: 7)
+    start = output.cut_text(your_move).0.size
+    expect output[start..].first_bytes(shown.size) == shown
   })
 }
