@@ -154,4 +154,4 @@ The proofs stop short of the screen, so `stet test --scripts` checks the rest:
 - Every deal is about as likely as any other, and a seed repeats a game.
 - The computers play and guess sensibly, and the program doesn't crash.
 
-NOTES.md has the finer rules.
+NOTES.md has the finer rules, and AGENTS.md has a map of the code.
