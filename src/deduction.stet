@@ -19,7 +19,7 @@ const keenness = 4.0         // how strongly the other haulers prefer their best
 const prospect_one_haul_away = 0.55
 const prospect_two_hauls_away = 0.35
 
-// what's left of that outside a rival's window, where it can be searched
+// This share of them is left outside a rival's window, where the note can be searched.
 const share_if_exposed = 0.5
 
 // How promising a note's position is, from 0 if it's off the line to 1 if it's at its window.
